@@ -1,0 +1,70 @@
+import ./helpers { prose }
+
+fn cut(text: Str) -> Text { texts(text).join(" ") }
+
+test "punctuation is cut off words and numbers" {
+  expect cut("«Oui»,dit-il(bas)!?") == "« Oui » , dit-il ( bas ) ! ?"
+  expect cut("Quoi?Non,1,5,puis") == "Quoi ? Non , 1,5 , puis"
+  expect cut("J.-P. l’ami: 50%") == "J.-P . l’ami : 50 %"
+  expect cut(" \n") == ""
+}
+
+test "a unit is cut off its number" {
+  expect cut("10kg 2.5km 1,5l") == "10 kg 2.5 km 1,5 l"
+  expect cut("A4 H2O 1.x") == "A4 H2O 1.x"
+}
+
+test "a clock time or an address is one token, without the punctuation around it" {
+  whole = each(
+    "10:30",
+    "9:05:59.5",
+    "10:30am",
+    "10h30",
+    "2027-01-07T10:30:00+01:00",
+    "https://ann:pw@example.com:8080/a;b,c/d_(e)?f=1&g[]=!2#h",
+    "http://example.com/",
+    "http://[::1]:80/?q=",
+    "www.example.com?q=1",
+    "1password.com",
+    "localhost:8080",
+    "mailto:ann@example.com?subject=Hi",
+    "Ann.O'Neil+news@example.co.uk",
+    "café@exämple.fr",
+    "192.168.0.1:22",
+    "fe80::1",
+    "00:1a:2b:aa:bb:cc",
+    `C:\Users\ann`,
+    "/search?q=1",
+  )
+
+  expect texts(whole) == [whole]
+  expect texts("({whole})?") == ["(", whole, ")", "?"]
+  expect texts("{whole}, {whole}.") == [whole, ",", whole, "."]
+  expect texts("«{whole}»") == ["«", whole, "»"]
+}
+
+test "what a reader sees as one character is never cut" {
+  expect cut("e\u{301}!🇫🇷👩\u{200d}🔬") == "e\u{301} ! 🇫🇷 👩\u{200d}🔬"
+  expect cut("hy\u{ad}phen") == "hy\u{ad}phen"
+}
+
+test "each token has its kind" {
+  expect split("été 3,14 5-10 ½ 10:30 10h30 ?").tokens.map(token => token.kind)
+    == [:word, :number, :number, :number, :other, :other, :other]
+}
+
+test "the tokens and their spaces make up the text" (picks: List<u8>, noise: Text) {
+  text = prose(picks) + noise
+  parts = split(text)
+  joined = parts.tokens.map(token => "{token.space_before}{token.text}").join("")
+  expect joined + parts.trailing_space == text
+}
+
+test "a space between two tokens leaves every token as it was" (picks: List<u8>) {
+  text = prose(picks)
+  var at = 0
+  for token in split(text).tokens {
+    at += token.space_before.size + token.text.size
+    expect texts("{text[..at]} {text[at..]}") == texts(text)
+  }
+}
