@@ -40,6 +40,18 @@ pub fn split(text: Str) -> Split {
 // Returns the texts of the tokens in `text`.
 pub fn texts(text: Str) -> List<Text> { split(text).tokens.map(token => copy token.text) }
 
+// Counts characters as a reader would: a letter with its accents is one, and a soft hyphen is none.
+pub fn length(text: Str) -> Size {
+  if text.is_ascii() { return text.size }
+
+  var count: Size = 0
+  for grapheme in unicode.graphemes(text) {
+    if role_of(grapheme) != :invisible { count += 1 }
+  }
+
+  count
+}
+
 // What a character does in a token.
 type Role =
   | letter

@@ -68,3 +68,10 @@ test "a space between two tokens leaves every token as it was" (picks: List<u8>)
     expect texts("{text[..at]} {text[at..]}") == texts(text)
   }
 }
+
+test length {
+  "kg"           => 2
+  "e\u{301}té"   => 3
+  "hy\u{ad}phen" => 6
+  "🇫🇷"           => 1
+}

@@ -1,0 +1,79 @@
+// What a rule looks for on one side of a gap.
+//
+// A pattern sees only tokens, and never the spaces between them. That's why a second pass picks
+// the same rule for each gap as the first did.
+
+import unicode
+import ./tokens { Token, first_char }
+
+pub type Pattern =
+  | anything
+  | word              // It begins with a letter.
+  | capitalized       // A word that begins with a capital.
+  | short_word(Size)  // A word of at most this many characters.
+  | initial           // A lone capital and its period: "J.", or the last of "J.R.R." or "J.-P."
+  | number            // Such as "10", "3,14" or "5-10", but not a clock time.
+  | listed(Phrases)   // `one_of` makes this.
+
+pub type Side = left | right
+
+// Each phrase is kept as its tokens with a space between them, so "Dr." is "Dr .".
+pub type Phrases { keys: Set<Text> = Set(), most_tokens: Size = 0 }
+
+Phrases is Equal
+
+// Matches any of the words, marks or abbreviations in `list`, which has spaces between them, as in
+// "kg % Dr.". Case matters, but how an accent is encoded doesn't.
+pub fn one_of(list: Str) -> Pattern {
+  var phrases = Phrases {}
+  for phrase in unicode.words(list) {
+    phrases.add(phrase)
+    phrases.add(unicode.nfc(phrase))
+    phrases.add(unicode.nfd(phrase))
+  }
+
+  :listed(phrases)
+}
+
+fn Phrases.add(edit self, phrase: Str) {
+  parts = tokens.texts(phrase)
+  @keys.add(parts.join(" "))
+  @most_tokens = max(@most_tokens, parts.size)
+}
+
+// `nearby` is all the tokens on that side of the gap, in the order of the text.
+pub fn Pattern.matches(self, side: Side, nearby: [Token]) -> Bool {
+  [token] = nearest(side, nearby, 1) else return false
+  match self {
+    :anything => true
+    :word => token.kind == :word
+    :capitalized => token.kind == :word and unicode.is_upper(first_char(token.text))
+    :short_word(most) => token.kind == :word and tokens.length(token.text) <= most
+    :initial => nearest(side, nearby, 2) is [letters, period] and is_initial(letters, period)
+    :number => token.kind == :number
+    :listed(phrases) => phrases.keys.has(token.text) or phrases.has_longer(side, nearby)
+  }
+}
+
+fn nearest(side: Side, nearby: [Token], count: Size) -> [Token] {
+  match side {
+    :left => nearby.last_items(count)
+    :right => nearby.first_items(count)
+  }
+}
+
+fn Phrases.has_longer(self, side: Side, nearby: [Token]) -> Bool {
+  for count in 2..=min(@most_tokens, nearby.size) {
+    if @keys.has(nearest(side, nearby, count).map(token => token.text).join(" ")) { return true }
+  }
+
+  false
+}
+
+fn is_initial(letters: Token, period: Token) -> Bool {
+  if period.text != "." or letters.kind != :word { return false }
+
+  (whole, after_period) = letters.text.cut_last('.')
+  last = (after_period else whole).trim_prefix("-")
+  tokens.length(last) == 1 and unicode.is_upper(first_char(last))
+}
