@@ -9,3 +9,6 @@ const fragments: List<Text> = "{spaces}|{words}|{marks}|{oddities}".split('|').m
 pub fn prose(picks: [u8]) -> Text {
   picks.map(pick => copy fragments[Int(pick) % fragments.size]).join("")
 }
+
+// Shows an unbreakable space as ~ and a narrow one as ^.
+pub fn visible(text: Str) -> Text { text.replace("\u{a0}", "~").replace("\u{202f}", "^") }

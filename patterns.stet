@@ -22,9 +22,8 @@ pub type Phrases { keys: Set<Text> = Set(), most_tokens: Size = 0 }
 
 Phrases is Equal
 
-// Matches any of the words, marks or abbreviations in `list`, which has spaces between them, as in
-// "kg % Dr.". Case matters, but how an accent is encoded doesn't.
-pub fn one_of(list: Str) -> Pattern {
+// `list` has spaces between its phrases.
+internal fn Phrases.new(list: Str) -> Phrases {
   var phrases = Phrases {}
   for phrase in unicode.words(list) {
     phrases.add(phrase)
@@ -32,7 +31,7 @@ pub fn one_of(list: Str) -> Pattern {
     phrases.add(unicode.nfd(phrase))
   }
 
-  :listed(phrases)
+  phrases
 }
 
 fn Phrases.add(edit self, phrase: Str) {
@@ -42,7 +41,7 @@ fn Phrases.add(edit self, phrase: Str) {
 }
 
 // `nearby` is all the tokens on that side of the gap, in the order of the text.
-pub fn Pattern.matches(self, side: Side, nearby: [Token]) -> Bool {
+internal fn Pattern.matches(self, side: Side, nearby: [Token]) -> Bool {
   [token] = nearest(side, nearby, 1) else return false
   match self {
     :anything => true

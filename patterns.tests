@@ -31,10 +31,10 @@ test "an initial is a lone capital and a period" {
 }
 
 test "a list has words, marks and abbreviations" {
-  list = one_of("kg % Dr. °C à")
+  list = Pattern.listed(Phrases("kg % Dr. °C à"))
   phrase = each("kg", "%", "Dr.", "°C", "à", "a\u{300}")
   expect ends_with(list, "x {phrase}") and starts_with(list, "{phrase} x")
   expect not ends_with(list, each("KG", "kgs", "k g", "Dr", ".", "C", "a"))
 }
 
-test "an empty list matches nothing" { expect not ends_with(one_of(each("", " ")), "a") }
+test "an empty list matches nothing" { expect not ends_with(:listed(Phrases(each("", " "))), "a") }

@@ -113,14 +113,15 @@ fn token_size(solid: Str) -> Size {
 // Marks that nothing follows are left out, so a question can end with an address.
 fn compound_size(solid: Str) -> Size {
   var size: Size = 0, seen: Size = 0, previous = Role.other
-  var has_separator = false, is_address = false, open_brackets = 0
+  var has_letter = false, has_separator = false, is_address = false, open_brackets = 0
   for grapheme in unicode.graphemes(solid) {
     role = role_of(grapheme)
     var can_end_here = false
     match role {
       :letter | :digit => {
         if previous == :comma and role == :letter and not is_address { break }
-        is_address = is_address or has_separator
+        has_letter = has_letter or role == :letter
+        is_address = is_address or (has_letter and has_separator)
         can_end_here = true
       }
       :slash => {

@@ -6,6 +6,7 @@ test "punctuation is cut off words and numbers" {
   expect cut("«Oui»,dit-il(bas)!?") == "« Oui » , dit-il ( bas ) ! ?"
   expect cut("Quoi?Non,1,5,puis") == "Quoi ? Non , 1,5 , puis"
   expect cut("J.-P. l’ami: 50%") == "J.-P . l’ami : 50 %"
+  expect cut("10:30,puis 2.5?Oui") == "10:30 , puis 2.5 ? Oui"
   expect cut(" \n") == ""
 }
 

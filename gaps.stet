@@ -1,0 +1,33 @@
+// What becomes of each gap. A list of gaps has one for each token, which is the gap before it.
+
+import ./rules { Rule, winner }
+import ./spaces { is_layout }
+import ./tokens { Token }
+
+// A case's number is the position of the rule that won the gap.
+pub type Gap = unchanged | ruled(Size)
+
+// Gives each gap to the rule that wins it.
+pub fn plan(tokens: [Token], rules: [Rule]) -> List<Gap> {
+  List.filled_by(tokens.size, at => plan_gap(tokens, at, rules))
+}
+
+fn plan_gap(tokens: [Token], at: Size, rules: [Rule]) -> Gap {
+  space = tokens[at].space_before
+  if space.chars.any(c => is_layout(c)) { return :unchanged }
+
+  // A winner that doesn't insert still wins. If a weaker rule could add a space, a second pass
+  // would hand that space to the winner.
+  position = winner(rules, tokens[..at], tokens[at..]) else return :unchanged
+  if space.is_empty() and not rules[position].inserts { return :unchanged }
+
+  :ruled(position)
+}
+
+// Returns what goes before `token` in the respaced text.
+pub fn Gap.space(self, token: Token, rules: [Rule]) -> Str {
+  match self {
+    :unchanged => token.space_before
+    :ruled(position) => rules[position].spacing.space
+  }
+}

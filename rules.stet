@@ -1,0 +1,38 @@
+// A profile's rules, and which of them decides a gap.
+
+import ./patterns { Pattern }
+import ./tokens { Token }
+
+// A spacing that a line can't break at bonds the two sides of its gap.
+pub table Spacing | space: Str | is_bond: Bool {
+  ordinary        | " "        | false
+  narrow          | "\u{202f}" | true
+  unbreakable     | "\u{a0}"   | true
+}
+
+// Asks for `spacing` in each gap that has `left` before it and `right` after it.
+pub data Rule {
+  name: Text,
+  left: Pattern = :anything,
+  right: Pattern = :anything,
+  spacing: Spacing,
+  priority: Int,          // The higher one wins a gap.
+  inserts: Bool = false,  // Whether to add the space where the two sides touch, as in "Oui?".
+}
+
+pub data Profile { rules: List<Rule> }
+
+internal fn Rule.matches(self, before: [Token], after: [Token]) -> Bool {
+  @left.matches(:left, before) and @right.matches(:right, after)
+}
+
+// Returns the position of the rule that decides the gap between `before` and `after`.
+pub fn winner(rules: [Rule], before: [Token], after: [Token]) -> Size? {
+  var best: Size? = none
+  for position, rule in rules {
+    if best is some(leader) and rules[leader].priority >= rule.priority { continue }
+    if rule.matches(before, after) { best = position }
+  }
+
+  best
+}
