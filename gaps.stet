@@ -4,8 +4,11 @@ import ./rules { Rule, winner }
 import ./spaces { is_layout }
 import ./tokens { Token }
 
+// Why a rule couldn't have its way.
+pub type Reason = would_merge  // Removing the space would run two tokens into one, so it stays.
+
 // A case's number is the position of the rule that won the gap.
-pub type Gap = unchanged | ruled(Size)
+pub type Gap = unchanged | ruled(Size) | given_up(Size, Reason)
 
 // Gives each gap to the rule that wins it.
 pub fn plan(tokens: [Token], rules: [Rule]) -> List<Gap> {
@@ -19,7 +22,7 @@ fn plan_gap(tokens: [Token], at: Size, rules: [Rule]) -> Gap {
   // A winner that doesn't insert still wins. If a weaker rule could add a space, a second pass
   // would hand that space to the winner.
   position = winner(rules, tokens[..at], tokens[at..]) else return :unchanged
-  if space.is_empty() and not rules[position].inserts { return :unchanged }
+  if space.is_empty() and not rules[position].adds_space() { return :unchanged }
 
   :ruled(position)
 }
@@ -27,7 +30,7 @@ fn plan_gap(tokens: [Token], at: Size, rules: [Rule]) -> Gap {
 // Returns what goes before `token` in the respaced text.
 pub fn Gap.space(self, token: Token, rules: [Rule]) -> Str {
   match self {
-    :unchanged => token.space_before
+    :unchanged | :given_up(_, :would_merge) => token.space_before
     :ruled(position) => rules[position].spacing.space
   }
 }

@@ -3,6 +3,7 @@
 pub module
 
 import ./gaps
+import ./merging
 import ./patterns
 import ./rules
 import ./tokens
@@ -12,24 +13,48 @@ pub type Rule = rules.Rule
 pub type Spacing = rules.Spacing
 pub type Pattern = patterns.Pattern
 pub type Phrases = patterns.Phrases
+pub type Reason = gaps.Reason
 
 // Matches any of the words, marks or abbreviations in `list`, which has spaces between them, as in
 // "kg % Dr.". Case matters, but how an accent is encoded doesn't.
 pub fn one_of(list: Str) -> Pattern { :listed(patterns.Phrases.new(list)) }
 
-pub data Respaced { text: Text }
+pub data Respaced {
+  text: Text,
+  given_up: List<GivenUp>,  // In the order of the text.
+}
+
+// A bond that a rule asked for and didn't get.
+pub data GivenUp {
+  at: Size,    // Where its gap begins in the respaced text, in bytes.
+  left: Text,  // The word, number or mark before the gap.
+  right: Text,
+  rule: Text,  // The rule's name.
+  reason: Reason,
+}
 
 // Gives each gap in `text` the spacing that `profile` asks for.
 pub fn respace(text: Str, profile: Profile) -> Respaced {
   parts = tokens.split(text)
-  plan = gaps.plan(parts.tokens, profile.rules)
+  var plan = gaps.plan(parts.tokens, profile.rules)
+  merging.keep_tokens_apart(edit plan, parts.tokens, profile.rules)
 
-  var output = ""
+  var output = "", given_up = List<GivenUp>()
   for at, token in parts.tokens {
+    if plan[at] is :given_up(rule, reason) {
+      given_up.push(GivenUp {
+        at: output.size,
+        left: parts.tokens[at - 1].text,
+        right: token.text,
+        rule: profile.rules[rule].name,
+        reason,
+      })
+    }
+
     output.add(plan[at].space(token, profile.rules))
     output.add(token.text)
   }
 
   output.add(parts.trailing_space)
-  Respaced { text: output }
+  Respaced { text: output, given_up }
 }

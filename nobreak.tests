@@ -1,3 +1,4 @@
+import unicode
 import ./helpers { prose, visible }
 
 fn unit(spacing: Spacing = :unbreakable, priority: Int = 0, inserts: Bool = false) -> Rule {
@@ -47,4 +48,81 @@ test "the higher priority wins, wherever it's listed" {
 
 test "of equal priorities, the first rule wins" {
   expect shown("10 kg", [unit(:narrow), unit(:unbreakable)]) == "10^kg"
+}
+
+test "an absent space is removed" {
+  expect shown("10 \u{a0}kg", [unit(:absent)]) == "10kg"
+  expect shown("( yes ) !", [everywhere(:absent)]) == "(yes)!"
+}
+
+test "a space stays if removing it would make another word, number, time or address" {
+  text = each("two  words", "1 000", "3 ,14", "10 : 30", "use .NET", "a.fr/b ?c", "e \u{301}")
+  expect shown(text, [everywhere(:absent)]) == text
+}
+
+test "a space that had to stay is listed" {
+  rule = Rule { name: "period", right: one_of("."), spacing: :absent, priority: 0 }
+  result = respace("Café . Use .NET .", Profile { rules: [rule] })
+  expect result.text == "Café. Use .NET."
+  expect result.given_up
+    == [GivenUp { at: 10, left: "Use", right: ".", rule: "period", reason: :would_merge }]
+}
+
+test "keeping one space doesn't let the next removal merge two tokens" {
+  expect shown("🇫 🇫 🇫", [everywhere(:absent)]) == "🇫 🇫 🇫"
+}
+
+// A rule to generate. Its few priorities make ties common.
+data DrawnRule { left: u8, right: u8, spacing: Spacing, priority: u8, inserts: Bool }
+
+const drawn_patterns: List<Pattern> = [
+  :anything,
+  :anything,
+  :anything,
+  :word,
+  :capitalized,
+  :short_word(1),
+  :initial,
+  :number,
+  one_of(". , : /"),
+  one_of("? ! ; ( ) « »"),
+  one_of("kg h % M. ?!"),
+]
+
+fn drawn_rules(drawn: [DrawnRule]) -> List<Rule> {
+  List.filled_by(drawn.size, at => Rule {
+    name: "{at}",
+    left: drawn_patterns[Int(drawn[at].left) % drawn_patterns.size],
+    right: drawn_patterns[Int(drawn[at].right) % drawn_patterns.size],
+    spacing: drawn[at].spacing,
+    priority: Int(drawn[at].priority) % 4,
+    inserts: drawn[at].inserts,
+  })
+}
+
+fn without_spaces(text: Str) -> List<Char> {
+  text.char_list().filter(c => unicode.category(c) != :space_separator)
+}
+
+test "only spacing changes" (picks: List<u8>, noise: Text, drawn: List<DrawnRule>) {
+  text = prose(picks) + noise
+  result = respace(text, Profile { rules: drawn_rules(drawn) })
+  expect without_spaces(result.text) == without_spaces(text)
+  expect tokens.texts(result.text) == tokens.texts(text)
+}
+
+test "a second pass changes nothing" (picks: List<u8>, noise: Text, drawn: List<DrawnRule>) {
+  profile = Profile { rules: drawn_rules(drawn) }
+  first = respace(prose(picks) + noise, profile)
+  expect respace(first.text, profile) == first
+}
+
+test "clock times and addresses come out as they went in" (
+  before: List<u8>,
+  after: List<u8>,
+  drawn: List<DrawnRule>,
+) {
+  kept = each("23:59:01", "https://example.org/a?b=c;d!e", "ann.lee@example.org")
+  text = "{prose(before)} {kept} {prose(after)}"
+  expect respace(text, Profile { rules: drawn_rules(drawn) }).text.contains(kept)
 }

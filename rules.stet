@@ -8,6 +8,7 @@ pub table Spacing | space: Str | is_bond: Bool {
   ordinary        | " "        | false
   narrow          | "\u{202f}" | true
   unbreakable     | "\u{a0}"   | true
+  absent          | ""         | true
 }
 
 // Asks for `spacing` in each gap that has `left` before it and `right` after it.
@@ -25,6 +26,8 @@ pub data Profile { rules: List<Rule> }
 internal fn Rule.matches(self, before: [Token], after: [Token]) -> Bool {
   @left.matches(:left, before) and @right.matches(:right, after)
 }
+
+internal fn Rule.adds_space(self) -> Bool { @inserts and @spacing != :absent }
 
 // Returns the position of the rule that decides the gap between `before` and `after`.
 pub fn winner(rules: [Rule], before: [Token], after: [Token]) -> Size? {

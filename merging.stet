@@ -1,0 +1,49 @@
+// Stops a rule from removing a space that keeps two tokens apart. Without it, "use .NET" would
+// become an address and "3 ,14" one number, and a second pass would see different gaps.
+
+import ./gaps { Gap }
+import ./rules { Rule }
+import ./tokens { Token, split }
+
+// Gives up each removal that would end up inside a token.
+pub fn keep_tokens_apart(edit plan: [Gap], tokens: [Token], rules: [Rule]) {
+  require plan.size == tokens.size
+
+  // Keeping one space can change how the rest of its stretch reads, so that's judged again.
+  var is_settled = false
+  while not is_settled {
+    is_settled = true
+    var first: Size = 0
+    for end in 1..=tokens.size {
+      if end < tokens.size and plan[end].space(tokens[end], rules).is_empty() { continue }
+
+      if give_up_merges(edit plan[first..end], tokens[first..end]) { is_settled = false }
+      first = end
+    }
+  }
+}
+
+// `stretch` is tokens that the plan would leave touching. Returns whether anything was given up.
+fn give_up_merges(edit plan: [Gap], stretch: [Token]) -> Bool {
+  if stretch[1..].all(token => token.space_before.is_empty()) { return false }
+
+  joined = stretch.map(token => token.text).join("")
+  var token_ends = Set<Int>(), offset = 0
+  for token in split(joined).tokens {
+    offset += token.text.size
+    token_ends.add(offset)
+  }
+
+  var gave_up = false
+  offset = 0
+  for at in 1..stretch.size {
+    offset += stretch[at - 1].text.size
+    if stretch[at].space_before.is_empty() or token_ends.has(offset) { continue }
+
+    :ruled(rule) = plan[at] else panic("only a rule removes a space")
+    plan[at] = :given_up(rule, :would_merge)
+    gave_up = true
+  }
+
+  gave_up
+}
