@@ -1,11 +1,13 @@
 // What becomes of each gap. A list of gaps has one for each token, which is the gap before it.
 
-import ./rules { Rule, winner }
+import ./rules { Rule, Spacing, winner }
 import ./spaces { is_layout }
 import ./tokens { Token }
 
 // Why a rule couldn't have its way.
-pub type Reason = would_merge  // Removing the space would run two tokens into one, so it stays.
+pub type Reason =
+  | too_long  // The bond would make a run longer than the limit, so the gap is an ordinary space.
+  | would_merge  // Removing the space would run two tokens into one, so it stays.
 
 // A case's number is the position of the rule that won the gap.
 pub type Gap = unchanged | ruled(Size) | given_up(Size, Reason)
@@ -27,10 +29,16 @@ fn plan_gap(tokens: [Token], at: Size, rules: [Rule]) -> Gap {
   :ruled(position)
 }
 
+pub fn Gap.give_up(edit self, reason: Reason) {
+  :ruled(rule) = self else panic("only what a rule asked for can be given up")
+  self = :given_up(rule, reason)
+}
+
 // Returns what goes before `token` in the respaced text.
 pub fn Gap.space(self, token: Token, rules: [Rule]) -> Str {
   match self {
     :unchanged | :given_up(_, :would_merge) => token.space_before
+    :given_up(_, :too_long) => Spacing.ordinary.space
     :ruled(position) => rules[position].spacing.space
   }
 }

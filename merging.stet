@@ -40,8 +40,7 @@ fn give_up_merges(edit plan: [Gap], stretch: [Token]) -> Bool {
     offset += stretch[at - 1].text.size
     if stretch[at].space_before.is_empty() or token_ends.has(offset) { continue }
 
-    :ruled(rule) = plan[at] else panic("only a rule removes a space")
-    plan[at] = :given_up(rule, :would_merge)
+    plan[at].give_up(:would_merge)
     gave_up = true
   }
 

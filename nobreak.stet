@@ -3,6 +3,7 @@
 pub module
 
 import ./gaps
+import ./limit
 import ./merging
 import ./patterns
 import ./rules
@@ -33,11 +34,12 @@ pub data GivenUp {
   reason: Reason,
 }
 
-// Gives each gap in `text` the spacing that `profile` asks for.
+// Gives each gap in `text` the spacing that `profile` asks for, as far as its limit allows.
 pub fn respace(text: Str, profile: Profile) -> Respaced {
   parts = tokens.split(text)
   var plan = gaps.plan(parts.tokens, profile.rules)
   merging.keep_tokens_apart(edit plan, parts.tokens, profile.rules)
+  limit.release_long_runs(edit plan, parts.tokens, profile)
 
   var output = "", given_up = List<GivenUp>()
   for at, token in parts.tokens {

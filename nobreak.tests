@@ -9,8 +9,8 @@ fn everywhere(spacing: Spacing, priority: Int = 0) -> Rule {
   Rule { name: "everywhere", spacing, priority, inserts: true }
 }
 
-fn shown(text: Str, take list: List<Rule>) -> Text {
-  visible(respace(text, Profile { rules: list }).text)
+fn shown(text: Str, take list: List<Rule>, limit: Size = 100) -> Text {
+  visible(respace(text, Profile { rules: list, limit }).text)
 }
 
 test "a rule replaces whatever spaces its gap had" {
@@ -62,7 +62,7 @@ test "a space stays if removing it would make another word, number, time or addr
 
 test "a space that had to stay is listed" {
   rule = Rule { name: "period", right: one_of("."), spacing: :absent, priority: 0 }
-  result = respace("Café . Use .NET .", Profile { rules: [rule] })
+  result = respace("Café . Use .NET .", Profile { rules: [rule], limit: 100 })
   expect result.text == "Café. Use .NET."
   expect result.given_up
     == [GivenUp { at: 10, left: "Use", right: ".", rule: "period", reason: :would_merge }]
@@ -70,6 +70,38 @@ test "a space that had to stay is listed" {
 
 test "keeping one space doesn't let the next removal merge two tokens" {
   expect shown("🇫 🇫 🇫", [everywhere(:absent)]) == "🇫 🇫 🇫"
+}
+
+test "the weakest bond of a long run is released, and listed" {
+  short = Rule { name: "short", left: :short_word(2), spacing: :unbreakable, priority: 1 }
+  list: List<Rule> = [short, unit(priority: 2)]
+  expect shown("a bag of 10 kg", list, limit: 8) == "a~bag of~10~kg"
+
+  result = respace("a bag of 10 kg", Profile { rules: list, limit: 7 })
+  expect visible(result.text) == "a~bag of 10~kg"
+  expect result.given_up
+    == [GivenUp { at: 9, left: "of", right: "10", rule: "short", reason: :too_long }]
+}
+
+test "a released bond is an ordinary space, whatever the gap had before" {
+  text = each("10kg", "10  kg", "10\u{a0}kg")
+  expect shown(text, [unit(each(:narrow, :unbreakable), inserts: true)], limit: 4) == "10 kg"
+}
+
+test "removing a space is a bond too" {
+  expect shown("10 kg", [unit(:absent)], limit: 4) == "10kg"
+  expect shown("10 kg", [unit(:absent)], limit: 3) == "10 kg"
+}
+
+test "what came glued stays glued, and counts toward the limit" {
+  expect shown("(a\u{a0}10 kg)", [unit()], limit: 9) == "(a~10~kg)"
+  expect shown("(a\u{a0}10 kg)", [unit()], limit: each(0, 8)) == "(a~10 kg)"
+  expect shown("10kg", [unit(:absent)], limit: 0) == "10kg"
+}
+
+test "the limit counts characters as a reader does" {
+  expect shown("e\u{301}té 🇫🇷", [everywhere(:narrow)], limit: 5) == "e\u{301}té^🇫🇷"
+  expect shown("e\u{301}té 🇫🇷", [everywhere(:narrow)], limit: 4) == "e\u{301}té 🇫🇷"
 }
 
 // A rule to generate. Its few priorities make ties common.
@@ -100,19 +132,25 @@ fn drawn_rules(drawn: [DrawnRule]) -> List<Rule> {
   })
 }
 
+data DrawnProfile { rules: List<DrawnRule>, limit: u8 }
+
+fn DrawnProfile.profile(self) -> Profile {
+  Profile { rules: drawn_rules(@rules), limit: Int(@limit) % 40 }
+}
+
 fn without_spaces(text: Str) -> List<Char> {
   text.char_list().filter(c => unicode.category(c) != :space_separator)
 }
 
-test "only spacing changes" (picks: List<u8>, noise: Text, drawn: List<DrawnRule>) {
+test "only spacing changes" (picks: List<u8>, noise: Text, drawn: DrawnProfile) {
   text = prose(picks) + noise
-  result = respace(text, Profile { rules: drawn_rules(drawn) })
+  result = respace(text, drawn.profile())
   expect without_spaces(result.text) == without_spaces(text)
   expect tokens.texts(result.text) == tokens.texts(text)
 }
 
-test "a second pass changes nothing" (picks: List<u8>, noise: Text, drawn: List<DrawnRule>) {
-  profile = Profile { rules: drawn_rules(drawn) }
+test "a second pass changes nothing" (picks: List<u8>, noise: Text, drawn: DrawnProfile) {
+  profile = drawn.profile()
   first = respace(prose(picks) + noise, profile)
   expect respace(first.text, profile) == first
 }
@@ -120,9 +158,80 @@ test "a second pass changes nothing" (picks: List<u8>, noise: Text, drawn: List<
 test "clock times and addresses come out as they went in" (
   before: List<u8>,
   after: List<u8>,
-  drawn: List<DrawnRule>,
+  drawn: DrawnProfile,
 ) {
   kept = each("23:59:01", "https://example.org/a?b=c;d!e", "ann.lee@example.org")
   text = "{prose(before)} {kept} {prose(after)}"
-  expect respace(text, Profile { rules: drawn_rules(drawn) }).text.contains(kept)
+  expect respace(text, drawn.profile()).text.contains(kept)
+}
+
+// A gap of the respaced text, with the rule that should have won it.
+data SeenGap { at: Size, before: Text, after: Text, rule: Rule? }
+
+fn seen_gaps(text: Str, result: Respaced, profile: Profile) -> List<SeenGap> {
+  before = tokens.split(text).tokens
+  var seen = List<SeenGap>(), at = 0
+  for i, token in tokens.split(result.text).tokens {
+    space = before[i].space_before
+    matching = profile.rules.filter(rule => rule.matches(before[..i], before[i..]))
+    var rule: Rule? = matching.sorted_by(each_rule => -each_rule.priority).first()
+    if space.has('\n') or space.has('\t') { rule = none }
+    if space.is_empty() and rule is some(top) and (not top.inserts or top.spacing == :absent) {
+      rule = none
+    }
+
+    seen.push(SeenGap { at, before: space, after: token.space_before, rule })
+    at += token.space_before.size + token.text.size
+  }
+
+  seen
+}
+
+test "each gap gets what its strongest rule asks for, or is listed" (
+  picks: List<u8>,
+  drawn: DrawnProfile,
+) {
+  text = prose(picks)
+  result = respace(text, drawn.profile())
+  var listed = List<(Size, Text)>()
+  for gap in seen_gaps(text, result, drawn.profile()) {
+    if gap.rule is some(rule) {
+      if gap.after != rule.spacing.space { listed.push((gap.at, rule.name)) }
+    } else {
+      expect gap.after == gap.before
+    }
+  }
+
+  expect result.given_up.map(bond => (bond.at, copy bond.rule)) == listed
+}
+
+// Measures what a line can't break within, on both sides of the byte `at`.
+fn run_around(text: Str, at: Size) -> Int {
+  (_, before) = unicode.split_suffix_where(text[..at], c => not can_break_at(c))
+  (after, _) = unicode.split_prefix_where(text[at..], c => not can_break_at(c))
+  tokens.split(unicode.trim(before + after)).tokens
+    .sum(token => token.space_before.char_count() + tokens.length(token.text))
+}
+
+fn can_break_at(c: Char) -> Bool { c is ' ' | '\u{2009}' | '\n' | '\t' }
+
+test "no bond is in a run that's too long" (picks: List<u8>, drawn: DrawnProfile) {
+  text = prose(picks)
+  profile = drawn.profile()
+  result = respace(text, profile)
+  for gap in seen_gaps(text, result, profile) {
+    if gap.rule is some(rule) and rule.spacing != :ordinary and gap.after == rule.spacing.space {
+      expect run_around(result.text, gap.at) <= profile.limit
+    }
+  }
+}
+
+test "each released bond would have made a run too long" (picks: List<u8>, drawn: DrawnProfile) {
+  profile = drawn.profile()
+  result = respace(prose(picks), profile)
+  for bond in result.given_up.filter(bond => bond.reason == :too_long) {
+    rule = profile.rules.first_where(rule => rule.name == bond.rule) else panic("no such rule")
+    glued = "{result.text[..bond.at]}{rule.spacing.space}{result.text[bond.at + 1..]}"
+    expect run_around(glued, bond.at) > profile.limit
+  }
 }

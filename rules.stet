@@ -21,7 +21,10 @@ pub data Rule {
   inserts: Bool = false,  // Whether to add the space where the two sides touch, as in "Oui?".
 }
 
-pub data Profile { rules: List<Rule> }
+pub data Profile {
+  rules: List<Rule>,
+  limit: Size,  // The most characters that bonds may glue into one run, counting its spaces.
+}
 
 internal fn Rule.matches(self, before: [Token], after: [Token]) -> Bool {
   @left.matches(:left, before) and @right.matches(:right, after)
