@@ -2,7 +2,7 @@
 
 const spaces = " | | | | | | | | | |  |\u{a0}|\u{202f}|\u{2009}|\n|\t"
 const words = "a|w|J|R|M|Smith|mot|kg|h|com|http|extraordinary|1|10|30|10:30|a.b/c?d"
-const marks = ".|.|,|:|:|;|?|!|/|@|-|'|%|=|(|)|«|»"
+const marks = ".|.|,|:|:|;|?|!|/|@|-|'|%|=|(|)|«|»|::|[|]:|[::1]:"
 const oddities = "e\u{301}|\u{301}|\u{ad}|🇫|👩|\u{200d}"
 const fragments: List<Text> = "{spaces}|{words}|{marks}|{oddities}".split('|').map(s => copy s)
 

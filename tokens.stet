@@ -105,8 +105,23 @@ fn token_size(solid: Str) -> Size {
       amount_size(solid[..size]) else size
     }
     :letter | :slash => compound_size(solid)
-    else => first.size
+    else => ipv6_size(solid) else first.size
   }
+}
+
+const ipv6_characters = ascii_set("0123456789abcdefABCDEF:.")
+
+// These addresses are the ones that begin with punctuation, as "::1" and "[fe80::1]:80" do.
+fn ipv6_size(solid: Str) -> Size? {
+  if solid.starts_with("::") and solid.get(2)?.to_digit(16) is not none {
+    return compound_size(solid)
+  }
+
+  inside = try solid.strip_prefix("[")
+  port = try inside[inside.skip(0, ipv6_characters)..].strip_prefix("]:")
+  if not (try port.get(0)).is_digit() { return none }
+
+  solid.size - port.size + compound_size(port)
 }
 
 // Takes letters and digits, with the marks that join them, as in "10:30" or "ann@example.com".

@@ -33,6 +33,8 @@ test "a clock time or an address is one token, without the punctuation around it
     "café@exämple.fr",
     "192.168.0.1:22",
     "fe80::1",
+    "::1",
+    "[fe80::1]:80/a?b",
     "00:1a:2b:aa:bb:cc",
     `C:\Users\ann`,
     "/search?q=1",
