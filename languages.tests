@@ -1,0 +1,54 @@
+import ./helpers { prose, visible }
+
+fn shown(text: Str, profile: Profile) -> Text { visible(nobreak.respace(text, profile).text) }
+
+fn in_english(text: Str) -> Text { shown(text, english()) }
+fn in_french(text: Str) -> Text { shown(text, french()) }
+
+test in_english {
+  "Dr. Lee lifted 10 kg at 20 °C."    => "Dr.~Lee lifted 10~kg at 20~°C."
+  "J. R. R. Tolkien, p. 12, § 3"      => "J.~R.~R.~Tolkien, p.~12, §~3"
+  "I saw a cat ( an owl ) , really !" => "I~saw a~cat (an~owl), really!"
+  "The 1990s . . . it's 5 more"       => "The 1990s . . . it's 5 more"
+  "At 10:30 see http://a.fr/?q=1 ?"   => "At 10:30 see http://a.fr/?q=1?"
+}
+
+test in_french {
+  "Quoi? Non ! Si; voici: rien"           => "Quoi^? Non^! Si^; voici~: rien"
+  "«Vraiment ? !» dit M. Roux(?)"         => "«~Vraiment^?!~» dit M.~Roux(?)"
+  "J.-P. Sartre a 50% et 3,5 € , n° 4"    => "J.-P.~Sartre a 50^% et 3,5~€, n°~4"
+  "Rendez-vous à 10:30 ou 10h30?"         => "Rendez-vous à~10:30 ou 10h30^?"
+  "Voir https://a.fr/b?c=d;e! Ou a@b.fr?" => "Voir https://a.fr/b?c=d;e^! Ou a@b.fr^?"
+  "Ping ::1 ou fe80::1"                   => "Ping ::1 ou fe80::1"
+}
+
+test "German" {
+  expect shown("Das sind z. B. 5 km, d. h. viel (S. 7) !", german())
+    == "Das sind z.^B. 5~km, d.^h. viel (S.~7)!"
+}
+
+test "Czech" {
+  expect shown("V lese a u řeky našel Ing. Novák 100 Kč.", czech())
+    == "V~lese a~u~řeky našel Ing.~Novák 100~Kč."
+}
+
+test "Polish" {
+  expect shown("Idę z psem i w deszczu po 5 zł.", polish()) == "Idę z~psem i~w~deszczu po 5~zł."
+}
+
+test "a short word lets go before a name, a unit or a mark does" {
+  text = "à M. Roux ?"
+  expect shown(text, french(11)) == "à~M.~Roux^?"
+  expect shown(text, french(10)) == "à M.~Roux^?"
+  expect shown(text, french(6)) == "à~M. Roux^?"
+  expect shown("a 10 kg", english(6)) == "a 10~kg"
+}
+
+const profiles: List<Profile> = [english(12), french(12), german(12), czech(12), polish(12)]
+
+test "a second pass changes nothing, in any language" (picks: List<u8>) {
+  for profile in profiles {
+    first = nobreak.respace(prose(picks), profile)
+    expect nobreak.respace(first.text, profile) == first
+  }
+}
