@@ -2,7 +2,7 @@
 
 import ./rules { Rule, Spacing, winner }
 import ./spaces { is_layout }
-import ./tokens { Token }
+import ./tokens { Token, joined }
 
 // Why a rule couldn't have its way.
 pub type Reason =
@@ -41,4 +41,14 @@ pub fn Gap.space(self, token: Token, rules: [Rule]) -> Str {
     :given_up(_, :too_long) => Spacing.ordinary.space
     :ruled(position) => rules[position].spacing.space
   }
+}
+
+// Returns the text on each side of gap `at`, as far as the next space in the respaced text.
+pub fn sides(planned: [Gap], tokens: [Token], rules: [Rule], at: Size) -> (Text, Text) {
+  require 0 < at < tokens.size
+
+  var first = at - 1, end = at + 1
+  while first > 0 and planned[first].space(tokens[first], rules).is_empty() { first -= 1 }
+  while end < tokens.size and planned[end].space(tokens[end], rules).is_empty() { end += 1 }
+  (joined(tokens[first..at]), joined(tokens[at..end]))
 }

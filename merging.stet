@@ -3,7 +3,7 @@
 
 import ./gaps { Gap }
 import ./rules { Rule }
-import ./tokens { Token, split }
+import ./tokens { Token, joined, split }
 
 // Gives up each removal that would end up inside a token.
 pub fn keep_tokens_apart(edit plan: [Gap], tokens: [Token], rules: [Rule]) {
@@ -27,9 +27,8 @@ pub fn keep_tokens_apart(edit plan: [Gap], tokens: [Token], rules: [Rule]) {
 fn give_up_merges(edit plan: [Gap], stretch: [Token]) -> Bool {
   if stretch[1..].all(token => token.space_before.is_empty()) { return false }
 
-  joined = stretch.map(token => token.text).join("")
   var token_ends = Set<Int>(), offset = 0
-  for token in split(joined).tokens {
+  for token in split(joined(stretch)).tokens {
     offset += token.text.size
     token_ends.add(offset)
   }

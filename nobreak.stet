@@ -27,10 +27,10 @@ pub data Respaced {
 
 // A bond that a rule asked for and didn't get.
 pub data GivenUp {
-  at: Size,    // Where its gap begins in the respaced text, in bytes.
-  left: Text,  // The word, number or mark before the gap.
-  right: Text,
-  rule: Text,  // The rule's name.
+  at: Size,     // Where its gap begins in the respaced text, in bytes.
+  left: Text,   // What comes before the gap, back to the previous space.
+  right: Text,  // What comes after it, up to the next space.
+  rule: Text,   // The rule's name.
   reason: Reason,
 }
 
@@ -44,10 +44,11 @@ pub fn respace(text: Str, profile: Profile) -> Respaced {
   var output = "", given_up = List<GivenUp>()
   for at, token in parts.tokens {
     if plan[at] is :given_up(rule, reason) {
+      (left, right) = gaps.sides(plan, parts.tokens, profile.rules, at)
       given_up.push(GivenUp {
         at: output.size,
-        left: parts.tokens[at - 1].text,
-        right: token.text,
+        left,
+        right,
         rule: profile.rules[rule].name,
         reason,
       })

@@ -65,7 +65,7 @@ test "a space that had to stay is listed" {
   result = respace("Café . Use .NET .", Profile { rules: [rule], limit: 100 })
   expect result.text == "Café. Use .NET."
   expect result.given_up
-    == [GivenUp { at: 10, left: "Use", right: ".", rule: "period", reason: :would_merge }]
+    == [GivenUp { at: 10, left: "Use", right: ".NET.", rule: "period", reason: :would_merge }]
 }
 
 test "keeping one space doesn't let the next removal merge two tokens" {
@@ -81,6 +81,12 @@ test "the weakest bond of a long run is released, and listed" {
   expect visible(result.text) == "a~bag of 10~kg"
   expect result.given_up
     == [GivenUp { at: 9, left: "of", right: "10", rule: "short", reason: :too_long }]
+}
+
+test "a listed bond shows each side as far as the next space" {
+  rule = Rule { name: "initial", left: :initial, spacing: :unbreakable, priority: 0 }
+  result = respace("by (J. Smith), too", Profile { rules: [rule], limit: 5 })
+  expect result.given_up.map(bond => "{bond.left}|{bond.right}") == ["(J.|Smith),"]
 }
 
 test "a released bond is an ordinary space, whatever the gap had before" {
