@@ -4,7 +4,7 @@
 // the same rule for each gap as the first did.
 
 import unicode
-import ./tokens { Token, first_char }
+import ./tokens { Token, is_capitalized }
 
 pub type Pattern =
   | anything
@@ -46,7 +46,7 @@ internal fn Pattern.matches(self, side: Side, nearby: [Token]) -> Bool {
   match self {
     :anything => true
     :word => token.kind == :word
-    :capitalized => token.kind == :word and unicode.is_upper(first_char(token.text))
+    :capitalized => token.kind == :word and is_capitalized(token.text)
     :short_word(most) => token.kind == :word and tokens.length(token.text) <= most
     :initial => nearest(side, nearby, 2) is [letters, period] and is_initial(letters, period)
     :number => token.kind == :number
@@ -74,5 +74,5 @@ fn is_initial(letters: Token, period: Token) -> Bool {
 
   (whole, after_period) = letters.text.cut_last('.')
   last = (after_period else whole).trim_prefix("-")
-  tokens.length(last) == 1 and unicode.is_upper(first_char(last))
+  tokens.length(last) == 1 and is_capitalized(last)
 }

@@ -34,11 +34,24 @@ internal fn Rule.adds_space(self) -> Bool { @inserts and @spacing != :absent }
 
 // Returns the position of the rule that decides the gap between `before` and `after`.
 pub fn winner(rules: [Rule], before: [Token], after: [Token]) -> Size? {
-  var best: Size? = none
-  for position, rule in rules {
-    if best is some(leader) and rules[leader].priority >= rule.priority { continue }
-    if rule.matches(before, after) { best = position }
+  claim (result is none) == rules.all(rule => not rule.matches(before, after))
+  claim if result is some(best) { best < rules.size and rules[best].matches(before, after) }
+
+  // Every other rule that matches is weaker, or is as strong and listed later.
+  claim if result is some(best) {
+    every other in 0..rules.size {
+      if rules[other].matches(before, after) {
+        rules[other].priority < rules[best].priority
+          or (rules[other].priority == rules[best].priority and best <= other)
+      }
+    }
   }
 
-  best
+  var leader: Size? = none
+  for position, rule in rules {
+    if leader is some(so_far) and rules[so_far].priority >= rule.priority { continue }
+    if rule.matches(before, after) { leader = position }
+  }
+
+  leader
 }

@@ -70,7 +70,8 @@ type Role =
   | other
 
 fn role_of(grapheme: Str) -> Role {
-  match first_char(grapheme) {
+  first = first_char(grapheme) else return :other
+  match first {
     'a'..='z' | 'A'..='Z' => :letter
     '0'..='9' => :digit
     '/' => :slash
@@ -90,11 +91,11 @@ fn role_of(grapheme: Str) -> Role {
   }
 }
 
-pub fn first_char(text: Str) -> Char {
-  require not text.is_empty()
+pub fn is_capitalized(text: Str) -> Bool { first_char(text) is some(c) and unicode.is_upper(c) }
 
+fn first_char(text: Str) -> Char? {
   for c in text.chars { return c }
-  panic("the text isn't empty")
+  none
 }
 
 // Returns the size in bytes of the token that `solid` begins with. It has no spaces.
