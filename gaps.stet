@@ -1,7 +1,7 @@
 // What becomes of each gap. A list of gaps has one for each token, which is the gap before it.
 
 import ./rules { Rule, Spacing, winner }
-import ./spaces { is_layout }
+import ./spaces { is_all_spaces, without_spaces }
 import ./tokens { Token, joined }
 
 // Why a rule couldn't have its way.
@@ -12,14 +12,25 @@ pub type Reason =
 // A case's number is the position of the rule that won the gap.
 pub type Gap = unchanged | ruled(Size) | given_up(Size, Reason)
 
+pub spec fn changes_only_spaces(planned: [Gap], tokens: [Token]) -> Bool {
+  planned.size == tokens.size and every at in 0..tokens.size {
+    planned[at] is :unchanged or without_spaces(tokens[at].space_before).is_empty()
+  }
+}
+
 // Gives each gap to the rule that wins it.
 pub fn plan(tokens: [Token], rules: [Rule]) -> List<Gap> {
+  claim changes_only_spaces(result, tokens)
+
   List.filled_by(tokens.size, at => plan_gap(tokens, at, rules))
 }
 
 fn plan_gap(tokens: [Token], at: Size, rules: [Rule]) -> Gap {
+  require at < tokens.size
+  claim result is :unchanged or without_spaces(tokens[at].space_before).is_empty()
+
   space = tokens[at].space_before
-  if space.chars.any(c => is_layout(c)) { return :unchanged }
+  if not is_all_spaces(space) { return :unchanged }
 
   // A winner that doesn't insert still wins. If a weaker rule could add a space, a second pass
   // would hand that space to the winner.
@@ -29,6 +40,14 @@ fn plan_gap(tokens: [Token], at: Size, rules: [Rule]) -> Gap {
   :ruled(position)
 }
 
+// After the plan is made, a gap can be given up, but it can't go to another rule.
+pub spec fn only_gives_up(before: [Gap], after: [Gap]) -> Bool {
+  before.size == after.size and every at in 0..before.size {
+    after[at] == before[at]
+      or (before[at] is :ruled(rule) and after[at] is :given_up(same, _) and same == rule)
+  }
+}
+
 pub fn Gap.give_up(edit self, reason: Reason) {
   :ruled(rule) = self else panic("only what a rule asked for can be given up")
   self = :given_up(rule, reason)
@@ -36,6 +55,9 @@ pub fn Gap.give_up(edit self, reason: Reason) {
 
 // Returns what goes before `token` in the respaced text.
 pub fn Gap.space(self, token: Token, rules: [Rule]) -> Str {
+  claim result == token.space_before
+    or (self is not :unchanged and without_spaces(result).is_empty())
+
   match self {
     :unchanged | :given_up(_, :would_merge) => token.space_before
     :given_up(_, :too_long) => Spacing.ordinary.space

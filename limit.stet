@@ -1,6 +1,6 @@
 // Finds the chains of bonded words, and releases the bonds that don't fit the length limit.
 
-import ./gaps { Gap }
+import ./gaps { Gap, only_gives_up }
 import ./release { Bond }
 import ./rules { Profile }
 import ./spaces { is_no_break }
@@ -16,6 +16,7 @@ type Chain {
 
 pub fn release_long_runs(edit plan: [Gap], tokens: [Token], profile: Profile) {
   require plan.size == tokens.size
+  claim only_gives_up(old plan, plan)
 
   var chain = Chain {}
   for at, token in tokens {
@@ -48,6 +49,8 @@ fn Chain.advance(edit self, width: Size) {
 }
 
 fn Chain.release_from(self, edit plan: [Gap], limit: Size) {
+  claim only_gives_up(old plan, plan)
+
   if @column <= limit { return }
 
   for i, is_kept in release.choose(@bonds, limit) {

@@ -1,13 +1,14 @@
 // Stops a rule from removing a space that keeps two tokens apart. Without it, "use .NET" would
 // become an address and "3 ,14" one number, and a second pass would see different gaps.
 
-import ./gaps { Gap }
+import ./gaps { Gap, only_gives_up }
 import ./rules { Rule }
 import ./tokens { Token, joined, split }
 
 // Gives up each removal that would end up inside a token.
 pub fn keep_tokens_apart(edit plan: [Gap], tokens: [Token], rules: [Rule]) {
   require plan.size == tokens.size
+  claim only_gives_up(old plan, plan)
 
   // Keeping one space can change how the rest of its stretch reads, so that's judged again.
   var is_settled = false
@@ -25,6 +26,8 @@ pub fn keep_tokens_apart(edit plan: [Gap], tokens: [Token], rules: [Rule]) {
 
 // `stretch` is tokens that the plan would leave touching. Returns whether anything was given up.
 fn give_up_merges(edit plan: [Gap], stretch: [Token]) -> Bool {
+  claim only_gives_up(old plan, plan)
+
   if stretch[1..].all(token => token.space_before.is_empty()) { return false }
 
   var token_ends = Set<Int>(), offset = 0

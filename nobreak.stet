@@ -7,6 +7,7 @@ import ./limit
 import ./merging
 import ./patterns
 import ./rules
+import ./spaces { without_spaces, without_spaces_join }
 import ./tokens
 
 pub type Profile = rules.Profile
@@ -36,6 +37,8 @@ pub data GivenUp {
 
 // Gives each gap in `text` the spacing that `profile` asks for, as far as its limit allows.
 pub fn respace(text: Str, profile: Profile) -> Respaced {
+  claim without_spaces(result.text) == without_spaces(text)
+
   parts = tokens.split(text)
   var plan = gaps.plan(parts.tokens, profile.rules)
   merging.keep_tokens_apart(edit plan, parts.tokens, profile.rules)
@@ -43,6 +46,8 @@ pub fn respace(text: Str, profile: Profile) -> Respaced {
 
   var output = "", given_up = List<GivenUp>()
   for at, token in parts.tokens {
+    invariant without_spaces(output) + without_spaces(parts.source_from(at)) == without_spaces(text)
+
     if plan[at] is :given_up(rule, reason) {
       (left, right) = gaps.sides(plan, parts.tokens, profile.rules, at)
       given_up.push(GivenUp {
@@ -54,10 +59,19 @@ pub fn respace(text: Str, profile: Profile) -> Respaced {
       })
     }
 
-    output.add(plan[at].space(token, profile.rules))
+    space = plan[at].space(token, profile.rules)
+    prove without_spaces(space) == without_spaces(token.space_before)
+    spec rest = parts.source_from(at + 1)
+    prove parts.source_from(at) == token.space_before.bytes + (token.text.bytes + rest)
+    proof without_spaces_join(token.space_before, token.text.bytes + rest)
+    proof without_spaces_join(token.text, rest)
+    proof without_spaces_join(output, space)
+    output.add(space)
+    proof without_spaces_join(output, token.text)
     output.add(token.text)
   }
 
+  proof without_spaces_join(output, parts.trailing_space)
   output.add(parts.trailing_space)
   Respaced { text: output, given_up }
 }

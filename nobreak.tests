@@ -144,14 +144,14 @@ fn DrawnProfile.profile(self) -> Profile {
   Profile { rules: drawn_rules(@rules), limit: Int(@limit) % 40 }
 }
 
-fn without_spaces(text: Str) -> List<Char> {
+fn other_than_spaces(text: Str) -> List<Char> {
   text.char_list().filter(c => unicode.category(c) != :space_separator)
 }
 
 test "only spacing changes" (picks: List<u8>, noise: Text, drawn: DrawnProfile) {
   text = prose(picks) + noise
   result = respace(text, drawn.profile())
-  expect without_spaces(result.text) == without_spaces(text)
+  expect other_than_spaces(result.text) == other_than_spaces(text)
   expect tokens.texts(result.text) == tokens.texts(text)
 }
 

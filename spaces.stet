@@ -9,6 +9,25 @@ pub fn is_space(c: Char) -> Bool {
 pub fn is_no_break(c: Char) -> Bool { c is '\u{a0}' | '\u{2007}' | '\u{202f}' }
 
 // A tab or a line break. These lay the text out, so a gap that has one is never changed.
-pub fn is_layout(c: Char) -> Bool { c is '\t'..='\r' | '\u{85}' | '\u{2028}' | '\u{2029}' }
+fn is_layout(c: Char) -> Bool { c is '\t'..='\r' | '\u{85}' | '\u{2028}' | '\u{2029}' }
+
+pub fn is_all_spaces(gap: Str) -> Bool {
+  claim result == without_spaces(gap).is_empty()
+
+  gap.char_list().all(c => is_space(c))
+}
 
 pub fn is_blank(c: Char) -> Bool { is_space(c) or is_layout(c) }
+
+// The code points of `text` apart from its spaces. Tabs and line breaks are among them.
+pub spec fn without_spaces(text: [u8]) -> [Int] {
+  utf8_chars(text)
+    .filter(code => code is not (0x20 | 0xa0 | 0x2000..=0x200a | 0x202f | 0x205f | 0x3000))
+}
+
+pub proof fn without_spaces_join(a: [u8], b: [u8]) {
+  require is_utf8(a)
+  claim without_spaces(a + b) == without_spaces(a) + without_spaces(b)
+
+  utf8_chars_join(a, b)
+}

@@ -18,15 +18,34 @@ pub data Token {
 
 pub data Split { tokens: List<Token>, trailing_space: Str }
 
+// The text that `tokens` came from.
+spec fn source(tokens: [Token]) -> [u8] {
+  tokens.flat_map(token => token.space_before.bytes + token.text.bytes)
+}
+
+// The text from the gap before token `at` to the end.
+pub spec fn Split.source_from(self, at: Int) -> [u8] {
+  require 0 <= at <= @tokens.size
+
+  source(@tokens[at..]) + @trailing_space.bytes
+}
+
 pub fn split(text: Str) -> Split {
+  claim result.source_from(0) == text.bytes
+
   var tokens = List<Token>(), rest = text
   loop {
+    invariant source(tokens) + rest.bytes == text.bytes
+
     (space, after_space) = unicode.split_prefix_where(rest, c => is_blank(c))
     if after_space.is_empty() { return Split { tokens, trailing_space: space } }
 
     (solid, after_solid) = unicode.split_prefix_where(after_space, c => not is_blank(c))
     var space_before = space, left = solid
     while not left.is_empty() {
+      invariant source(tokens) + space_before.bytes + left.bytes + after_solid.bytes == text.bytes
+      invariant space_before.is_empty() or not left.is_empty()
+
       size = token_size(left)
       tokens.push(Token { space_before, text: left[..size], kind: kind_of(left[..size]) })
       space_before = ""
