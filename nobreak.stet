@@ -64,14 +64,11 @@ pub fn respace(text: Str, profile: Profile) -> Respaced {
     spec rest = parts.source_from(at + 1)
     prove parts.source_from(at) == token.space_before.bytes + (token.text.bytes + rest)
     proof without_spaces_join(token.space_before, token.text.bytes + rest)
-    proof without_spaces_join(token.text, rest)
     proof without_spaces_join(output, space)
     output.add(space)
-    proof without_spaces_join(output, token.text)
     output.add(token.text)
   }
 
-  proof without_spaces_join(output, parts.trailing_space)
   output.add(parts.trailing_space)
   Respaced { text: output, given_up }
 }

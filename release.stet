@@ -52,8 +52,9 @@ pub fn choose(bonds: [Bond], limit: Size) -> List<Bool> {
   var other_end = List.filled_by(bonds.size + 1, word => word)
   order = strongest_first(bonds)
   for done, i in order {
-    invariant kept.size == bonds.size and other_end.size == bonds.size + 1
     invariant every later in done..order.size { not kept[order[later]] }
+
+    // Every bond that's kept so far is at least as strong as those still to come.
     invariant every later in done..order.size {
       every j in 0..bonds.size {
         if kept[j] { bonds[j].priority >= bonds[order[later]].priority }

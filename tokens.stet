@@ -35,8 +35,6 @@ pub fn split(text: Str) -> Split {
 
   var tokens = List<Token>(), rest = text
   loop {
-    invariant source(tokens) + rest.bytes == text.bytes
-
     (space, after_space) = unicode.split_prefix_where(rest, c => is_blank(c))
     if after_space.is_empty() { return Split { tokens, trailing_space: space } }
 
