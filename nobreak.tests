@@ -241,3 +241,20 @@ test "each released bond would have made a run too long" (picks: List<u8>, drawn
     expect run_around(glued, bond.at) > profile.limit
   }
 }
+
+test "a second pass changes nothing, in every text of up to five awkward characters" {
+  set_time_limit(120s)
+  profile = Profile {
+    rules: [everywhere(:absent), Rule { ..everywhere(:narrow, 1), right: one_of(each(":", "a")) }],
+    limit: each(3, 100),
+  }
+
+  var texts: List<Text> = [""]
+  for _ in 0..5 {
+    texts = texts.flat_map(text => " a1.:,/?".char_list().map(c => "{text}{c}"))
+    for text in texts {
+      first = respace(text, profile)
+      expect respace(first.text, profile) == first
+    }
+  }
+}
