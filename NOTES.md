@@ -18,3 +18,19 @@
 5. Nothing is glued into a run that's longer than my limit.
 6. A bond is released only if it's the weakest in a run that would be too long.
 7. Every bond that's given up is listed.
+
+## Other rules that a user would notice
+- A period, colon, slash, hyphen or apostrophe with letters or digits touching both sides is part of
+  a word or an address, so no rule sees a gap in "note:this", "end.Next" or "and/or".
+- Once a word looks like an address, so is a "?", "!", ";" or "," inside it. Punctuation at its end
+  isn't part of it, and is spaced like any other.
+- A no-break space that came with the text stays if no rule matches its gap, even in a run that's
+  over the limit. It counts toward that run's length.
+- A bond that a rule inserted is released like any other, so a very long word before a French "?"
+  gets an ordinary space after it.
+- A line break between "10" and "kg" stays, and isn't listed as a bond that was given up.
+- A letter with its accents, or an emoji, counts as one character, and a soft hyphen as none. A
+  hyphen doesn't end a run.
+- Of bonds with equal priority, the earlier is kept.
+- A lone capital that ends a sentence, as in "plan B. Then", is taken for an initial.
+- The language profiles only add a space for French punctuation and "%", so "10kg" stays as it is.
