@@ -6,6 +6,9 @@ const marks = ".|.|,|:|:|;|?|!|/|@|-|'|%|=|(|)|«|»|::|[|]:|[::1]:"
 const oddities = "e\u{301}|\u{301}|\u{ad}|🇫|👩|\u{200d}"
 const fragments: List<Text> = "{spaces}|{words}|{marks}|{oddities}".split('|').map(s => copy s)
 
+// Longer texts would only slow the tests down. test/large.stet has the long ones.
+pub type Picks = List<u8> where it.size <= 200
+
 pub fn prose(picks: [u8]) -> Text {
   picks.map(pick => copy fragments[Int(pick) % fragments.size]).join("")
 }

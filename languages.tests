@@ -1,4 +1,4 @@
-import ./helpers { prose, visible }
+import ./helpers { Picks, prose, visible }
 
 fn shown(text: Str, profile: Profile) -> Text { visible(nobreak.respace(text, profile).text) }
 
@@ -46,7 +46,7 @@ test "a short word lets go before a name, a unit or a mark does" {
 
 const profiles: List<Profile> = [english(12), french(12), german(12), czech(12), polish(12)]
 
-test "a second pass changes nothing, in any language" (picks: List<u8>) {
+test "a second pass changes nothing, in any language" (picks: Picks) {
   for profile in profiles {
     first = nobreak.respace(prose(picks), profile)
     expect nobreak.respace(first.text, profile) == first

@@ -1,5 +1,5 @@
 import unicode
-import ./helpers { prose, visible }
+import ./helpers { Picks, prose, visible }
 
 fn unit(spacing: Spacing = :unbreakable, priority: Int = 0, inserts: Bool = false) -> Rule {
   Rule { name: "unit", left: :number, right: one_of("kg"), spacing, priority, inserts }
@@ -138,7 +138,8 @@ fn drawn_rules(drawn: [DrawnRule]) -> List<Rule> {
   })
 }
 
-data DrawnProfile { rules: List<DrawnRule>, limit: u8 }
+type DrawnRules = List<DrawnRule> where it.size <= 16
+data DrawnProfile { rules: DrawnRules, limit: u8 }
 
 fn DrawnProfile.profile(self) -> Profile {
   Profile { rules: drawn_rules(@rules), limit: Int(@limit) % 40 }
@@ -148,22 +149,22 @@ fn other_than_spaces(text: Str) -> List<Char> {
   text.char_list().filter(c => unicode.category(c) != :space_separator)
 }
 
-test "only spacing changes" (picks: List<u8>, noise: Text, drawn: DrawnProfile) {
+test "only spacing changes" (picks: Picks, noise: Text, drawn: DrawnProfile) {
   text = prose(picks) + noise
   result = respace(text, drawn.profile())
   expect other_than_spaces(result.text) == other_than_spaces(text)
   expect tokens.texts(result.text) == tokens.texts(text)
 }
 
-test "a second pass changes nothing" (picks: List<u8>, noise: Text, drawn: DrawnProfile) {
+test "a second pass changes nothing" (picks: Picks, noise: Text, drawn: DrawnProfile) {
   profile = drawn.profile()
   first = respace(prose(picks) + noise, profile)
   expect respace(first.text, profile) == first
 }
 
 test "clock times and addresses come out as they went in" (
-  before: List<u8>,
-  after: List<u8>,
+  before: Picks,
+  after: Picks,
   drawn: DrawnProfile,
 ) {
   kept = each("23:59:01", "https://example.org/a?b=c;d!e", "ann.lee@example.org")
@@ -194,7 +195,7 @@ fn seen_gaps(text: Str, result: Respaced, profile: Profile) -> List<SeenGap> {
 }
 
 test "each gap gets what its strongest rule asks for, or is listed" (
-  picks: List<u8>,
+  picks: Picks,
   drawn: DrawnProfile,
 ) {
   text = prose(picks)
@@ -221,7 +222,7 @@ fn run_around(text: Str, at: Size) -> Int {
 
 fn can_break_at(c: Char) -> Bool { c is ' ' | '\u{2009}' | '\n' | '\t' }
 
-test "no bond is in a run that's too long" (picks: List<u8>, drawn: DrawnProfile) {
+test "no bond is in a run that's too long" (picks: Picks, drawn: DrawnProfile) {
   text = prose(picks)
   profile = drawn.profile()
   result = respace(text, profile)
@@ -232,7 +233,7 @@ test "no bond is in a run that's too long" (picks: List<u8>, drawn: DrawnProfile
   }
 }
 
-test "each released bond would have made a run too long" (picks: List<u8>, drawn: DrawnProfile) {
+test "each released bond would have made a run too long" (picks: Picks, drawn: DrawnProfile) {
   profile = drawn.profile()
   result = respace(prose(picks), profile)
   for bond in result.given_up.filter(bond => bond.reason == :too_long) {

@@ -1,4 +1,4 @@
-import ./helpers { prose }
+import ./helpers { Picks, prose }
 
 fn cut(text: Str) -> Text { texts(text).join(" ") }
 
@@ -56,14 +56,14 @@ test "each token has its kind" {
     == [:word, :number, :number, :number, :other, :other, :other]
 }
 
-test "the tokens and their spaces make up the text" (picks: List<u8>, noise: Text) {
+test "the tokens and their spaces make up the text" (picks: Picks, noise: Text) {
   text = prose(picks) + noise
   parts = split(text)
   joined = parts.tokens.map(token => "{token.space_before}{token.text}").join("")
   expect joined + parts.trailing_space == text
 }
 
-test "a space between two tokens leaves every token as it was" (picks: List<u8>) {
+test "a space between two tokens leaves every token as it was" (picks: Picks) {
   text = prose(picks)
   var at = 0
   for token in split(text).tokens {
