@@ -156,6 +156,21 @@ test "only spacing changes" (picks: Picks, noise: Text, drawn: DrawnProfile) {
   expect tokens.texts(result.text) == tokens.texts(text)
 }
 
+fn stretches_of(text: Str, is_wanted: fn(Char) -> Bool) -> List<Text> {
+  text.char_list()
+    .split_where(c => not is_wanted(c))
+    .filter_map(chars => if chars.is_empty() { none } else { chars.map(c => "{c}").join("") })
+}
+
+// Unlike the test above, this doesn't ask the package what a word is.
+test "letters and digits are never run together or parted" (picks: Picks, drawn: DrawnProfile) {
+  text = prose(picks)
+  respaced = respace(text, drawn.profile()).text
+  expect stretches_of(respaced, c => unicode.is_letter(c))
+    == stretches_of(text, c => unicode.is_letter(c))
+  expect stretches_of(respaced, c => c.is_digit()) == stretches_of(text, c => c.is_digit())
+}
+
 test "a second pass changes nothing" (picks: Picks, noise: Text, drawn: DrawnProfile) {
   profile = drawn.profile()
   first = respace(prose(picks) + noise, profile)
