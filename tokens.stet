@@ -5,6 +5,7 @@
 // different gaps. So a token never depends on what comes before it, or on what isn't taken into it.
 
 import unicode
+import ./reader { Reader, Role, role_of }
 import ./spaces { is_blank }
 
 // `other` is a punctuation mark, a symbol, a clock time, or anything else that fits neither.
@@ -66,49 +67,15 @@ pub fn length(text: Str) -> Size {
 
   var count: Size = 0
   for grapheme in unicode.graphemes(text) {
-    if role_of(grapheme) != :invisible { count += 1 }
+    if first_role(grapheme) != :invisible { count += 1 }
   }
 
   count
 }
 
-// What a character does in a token.
-type Role =
-  | letter
-  | digit
-  | invisible  // A soft hyphen or a direction mark, which stays with what it follows.
-  | slash
-  | separator  // Between letters or digits, it shows that the token is an address or a time.
-  | connector  // Between letters or digits, it's part of the token, as in "it's".
-  | comma
-  | opening
-  | closing
-  | query  // It's part of an address, and punctuation anywhere else.
-  | other
-
-fn role_of(grapheme: Str) -> Role {
-  first = first_char(grapheme) else return :other
-  match first {
-    'a'..='z' | 'A'..='Z' => :letter
-    '0'..='9' => :digit
-    '/' => :slash
-    '.' | ':' | '@' => :separator
-    '-' | '‐' | '‑' | '\'' | '’' | '_' | '+' | '&' | '=' | '#' | '%' | '~' | '*' | '\\' =>
-      :connector
-    ',' => :comma
-    '(' | '[' => :opening
-    ')' | ']' => :closing
-    '?' | '!' | ';' | '$' | '|' => :query
-    c if unicode.is_letter(c) => :letter
-    c => match unicode.category(c) {
-      :decimal_number | :other_number => :digit
-      :format => :invisible
-      else => :other
-    }
-  }
-}
-
 pub fn is_capitalized(text: Str) -> Bool { first_char(text) is some(c) and unicode.is_upper(c) }
+
+fn first_role(text: Str) -> Role { role_of(first_char(text) else return :other) }
 
 fn first_char(text: Str) -> Char? {
   for c in text.chars { return c }
@@ -117,95 +84,18 @@ fn first_char(text: Str) -> Char? {
 
 // Returns the size in bytes of the token that `solid` begins with. It has no spaces.
 fn token_size(solid: Str) -> Size {
-  require not solid.is_empty()
-
-  first = unicode.first_graphemes(solid, 1)
-  match role_of(first) {
-    :digit => {
-      size = compound_size(solid)
-      amount_size(solid[..size]) else size
-    }
-    :letter | :slash => compound_size(solid)
-    else => ipv6_size(solid) else first.size
-  }
-}
-
-const ipv6_characters = ascii_set("0123456789abcdefABCDEF:.")
-
-// These addresses are the ones that begin with punctuation, as "::1" and "[fe80::1]:80" do.
-fn ipv6_size(solid: Str) -> Size? {
-  if solid.starts_with("::") and solid.get(2)?.to_digit(16) is not none {
-    return compound_size(solid)
-  }
-
-  inside = try solid.strip_prefix("[")
-  port = try inside[inside.skip(0, ipv6_characters)..].strip_prefix("]:")
-  if not (try port.get(0)).is_digit() { return none }
-
-  solid.size - port.size + compound_size(port)
-}
-
-// Takes letters and digits, with the marks that join them, as in "10:30" or "ann@example.com".
-// Marks that nothing follows are left out, so a question can end with an address.
-fn compound_size(solid: Str) -> Size {
-  var size: Size = 0, seen: Size = 0, previous = Role.other
-  var has_letter = false, has_separator = false, is_address = false, open_brackets = 0
-  for grapheme in unicode.graphemes(solid) {
-    role = role_of(grapheme)
-    var can_end_here = false
-    match role {
-      :letter | :digit => {
-        if previous == :comma and role == :letter and not is_address { break }
-        has_letter = has_letter or role == :letter
-        is_address = is_address or (has_letter and has_separator)
-        can_end_here = true
-      }
-      :slash => {
-        is_address = true
-        can_end_here = true
-      }
-      :invisible => can_end_here = size == seen
-      :separator => has_separator = true
-      :connector => can_end_here = is_address and grapheme is "=" | "#"
-      :comma => if previous != :digit and not is_address { break }
-      :opening | :closing | :query if not is_address => break
-      :opening => open_brackets += 1
-      :closing if open_brackets > 0 => {
-        open_brackets -= 1
-        can_end_here = true
-      }
-      :query => {}
-      :closing | :other => break
-    }
-
-    seen += grapheme.size
-    previous = role
-    if can_end_here { size = seen }
-  }
-
-  size
-}
-
-// If `compound` is a number and then only letters, as "2.5kg" is, returns the number's size.
-fn amount_size(compound: Str) -> Size? {
-  var size: Size = 0, has_unit = false
-  for grapheme in unicode.graphemes(compound) {
-    role = role_of(grapheme)
-    if role == :letter {
-      if not has_unit and compound[..size].bytes.last() is some('.' | ',') { return none }
-      has_unit = true
-    } else if not has_unit and (role == :digit or grapheme is "." | ",") {
-      size += grapheme.size
-    } else {
-      return none
-    }
+  var reader = Reader.new(), size: Size = 0, seen: Size = 0
+  while first_char(solid[seen..]) is some(c) {
+    reader = reader.after(c) else break
+    seen += unicode.first_graphemes(solid[seen..], 1).size
+    if reader.can_end() { size = seen }
   }
 
   size
 }
 
 fn kind_of(token: Str) -> Kind {
-  match role_of(token) {
+  match first_role(token) {
     :letter => :word
     :digit if not token.chars.any(c => c == ':' or unicode.is_letter(c)) => :number
     else => :other
