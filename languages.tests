@@ -20,6 +20,8 @@ test in_french {
   "Rendez-vous à 10:30 ou 10h30?"         => "Rendez-vous à~10:30 ou 10h30^?"
   "Voir https://a.fr/b?c=d;e! Ou a@b.fr?" => "Voir https://a.fr/b?c=d;e^! Ou a@b.fr^?"
   "Ping ::1 ou fe80::1"                   => "Ping ::1 ou fe80::1"
+  "2001:db8:: ou [fe80::1%eth0]:80"       => "2001:db8:: ou [fe80::1%eth0]:80"
+  `Ouvrez C:\ ici`                        => `Ouvrez C:\ ici`
 }
 
 test "German" {

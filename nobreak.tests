@@ -1,5 +1,5 @@
 import unicode
-import ./helpers { Picks, prose, visible }
+import ./helpers { DrawnProfile, Picks, prose, visible }
 
 fn unit(spacing: Spacing = :unbreakable, priority: Int = 0, inserts: Bool = false) -> Rule {
   Rule { name: "unit", left: :number, right: one_of("kg"), spacing, priority, inserts }
@@ -108,41 +108,6 @@ test "what came glued stays glued, and counts toward the limit" {
 test "the limit counts characters as a reader does" {
   expect shown("e\u{301}té 🇫🇷", [everywhere(:narrow)], limit: 5) == "e\u{301}té^🇫🇷"
   expect shown("e\u{301}té 🇫🇷", [everywhere(:narrow)], limit: 4) == "e\u{301}té 🇫🇷"
-}
-
-// A rule to generate. Its few priorities make ties common.
-data DrawnRule { left: u8, right: u8, spacing: Spacing, priority: u8, inserts: Bool }
-
-const drawn_patterns: List<Pattern> = [
-  :anything,
-  :anything,
-  :anything,
-  :word,
-  :capitalized,
-  :short_word(1),
-  :initial,
-  :number,
-  one_of(". , : /"),
-  one_of("? ! ; ( ) « »"),
-  one_of("kg h % M. ?!"),
-]
-
-fn drawn_rules(drawn: [DrawnRule]) -> List<Rule> {
-  List.filled_by(drawn.size, at => Rule {
-    name: "{at}",
-    left: drawn_patterns[Int(drawn[at].left) % drawn_patterns.size],
-    right: drawn_patterns[Int(drawn[at].right) % drawn_patterns.size],
-    spacing: drawn[at].spacing,
-    priority: Int(drawn[at].priority) % 4,
-    inserts: drawn[at].inserts,
-  })
-}
-
-type DrawnRules = List<DrawnRule> where it.size <= 16
-data DrawnProfile { rules: DrawnRules, limit: u8 }
-
-fn DrawnProfile.profile(self) -> Profile {
-  Profile { rules: drawn_rules(@rules), limit: Int(@limit) % 40 }
 }
 
 fn other_than_spaces(text: Str) -> List<Char> {

@@ -23,10 +23,9 @@ pub fn role_of(first: Char) -> Role {
   match first {
     'a'..='z' | 'A'..='Z' => :letter
     '0'..='9' => :digit
-    '/' => :slash
+    '/' | '\\' => :slash
     '.' | ':' | '@' => :separator
-    '-' | '‐' | '‑' | '\'' | '’' | '_' | '+' | '&' | '=' | '#' | '%' | '~' | '*' | '\\' =>
-      :connector
+    '-' | '‐' | '‑' | '\'' | '’' | '_' | '+' | '&' | '=' | '#' | '%' | '~' | '*' => :connector
     ',' => :comma
     '(' | '[' => :opening
     ')' | ']' => :closing
@@ -43,12 +42,15 @@ pub fn role_of(first: Char) -> Role {
 // What has been read so far.
 type Stage =
   | nothing
-  | mark      // One character that's a token by itself.
-  | compound  // Letters and digits, with the marks that join them, as in "ann@example.com".
-  // The rest begin with punctuation, and may turn out to be "::1" or "[fe80::1]:80".
-  | colon
-  | colons
-  | in_brackets
+  | mark         // One character that's a token by itself.
+  | compound     // Letters and digits, with the marks that join them, as in "ann@example.com".
+  // The rest begin with punctuation, and may turn out to be an address.
+  | colon        // As in "::1".
+  | dot          // As in "./a" or ".git/config".
+  | dots         // As in "../a".
+  | tilde        // As in "~/a" or "~ann/a".
+  | in_brackets  // This and the rest are the parts of "[fe80::1%eth0]:80".
+  | in_zone
   | after_brackets
   | before_port
 
@@ -60,7 +62,9 @@ pub type Reader {
   // Marks that nothing follows aren't, so a question can end with an address.
   is_whole: Bool = false,
   previous: Role = :other,
+  follows_colon: Bool = false,
   amount: Amount = :neither,
+  needs_slash: Bool = false,  // ".git/config" is a path, but ".Next" is a period and a word.
   has_letter: Bool = false,
   has_separator: Bool = false,
   is_address: Bool = false,
@@ -69,18 +73,23 @@ pub type Reader {
 
 pub fn Reader.new() -> Reader { Reader {} }
 
-pub fn Reader.can_end(self) -> Bool { @is_whole and @amount != :with_unit }
+pub fn Reader.can_end(self) -> Bool { @is_whole and not @needs_slash and @amount != :with_unit }
 
 // Reads one more character, or returns none if the token can't have it.
 pub fn Reader.after(self, c: Char) -> Reader? {
-  is_hex = c.to_digit(16) is not none
   match @stage {
     :nothing => first(c)
     :compound => @after_compound(c)
-    :colon if c == ':' => Reader { stage: :colons }
-    :colons if is_hex => Reader { has_separator: true }.after_compound(c)
-    :in_brackets if is_hex or c is ':' | '.' => Reader { stage: :in_brackets }
-    :in_brackets if c == ']' => Reader { stage: :after_brackets }
+    :colon if c == ':' => Reader { follows_colon: true }.after_compound(c)
+    :dot if c == '.' => Reader { stage: :dots }
+    :dot | :dots | :tilde if role_of(c) == :slash => Reader {}.after_compound(c)
+    :dot | :tilde if role_of(c) == :letter => Reader { needs_slash: true }.after_compound(c)
+    :in_brackets if c.to_digit(16) is not none or c is ':' | '.' => Reader { stage: :in_brackets }
+    :in_brackets if c == '%' => Reader { stage: :in_zone }
+    :in_zone if role_of(c) is :letter | :digit | :connector or c == '.' => Reader {
+      stage: :in_zone,
+    }
+    :in_brackets | :in_zone if c == ']' => Reader { stage: :after_brackets }
     :after_brackets if c == ':' => Reader { stage: :before_port }
     :before_port if c.is_digit() => Reader {}.after_compound(c)
     else => none
@@ -94,6 +103,8 @@ fn first(c: Char) -> Reader? {
     else => Reader {
       stage: match c {
         ':' => :colon
+        '.' => :dot
+        '~' => :tilde
         '[' => :in_brackets
         else => :mark
       },
@@ -109,6 +120,7 @@ fn Reader.after_compound(self, c: Char) -> Reader? {
     stage: :compound,
     is_whole: false,
     previous: role,
+    follows_colon: c == ':',
     amount: @amount_after(c, role),
   }
 
@@ -121,10 +133,14 @@ fn Reader.after_compound(self, c: Char) -> Reader? {
     }
     :slash => {
       next.is_address = true
+      next.needs_slash = false
       next.is_whole = true
     }
     :invisible => next.is_whole = @is_whole
-    :separator => next.has_separator = true
+    :separator => {
+      next.has_separator = true
+      next.is_whole = @follows_colon and c == ':'  // As in "2001:db8::".
+    }
     :connector => next.is_whole = @is_address and c is '=' | '#'
     :comma => if @previous != :digit and not @is_address { return none }
     :opening | :closing | :query if not @is_address => return none

@@ -10,6 +10,10 @@ test "punctuation is cut off words and numbers" {
   expect cut(" \n") == ""
 }
 
+test "a period or a tilde is only taken into a path" {
+  expect cut(".NET ... ~ann ~1/2") == ". NET . . . ~ ann ~ 1/2"
+}
+
 test "a unit is cut off its number" {
   expect cut("10kg 2.5km 1,5l") == "10 kg 2.5 km 1,5 l"
   expect cut("A4 H2O 1.x") == "A4 H2O 1.x"
@@ -38,6 +42,16 @@ test "a clock time or an address is one token, without the punctuation around it
     "00:1a:2b:aa:bb:cc",
     `C:\Users\ann`,
     "/search?q=1",
+    "2001:db8::",
+    "::/0",
+    "[fe80::1%eth0]:80",
+    `C:\`,
+    `\\server\share\`,
+    "./",
+    "../a.txt",
+    "~/a",
+    "~ann/a",
+    ".git/config",
   )
 
   expect texts(whole) == [whole]

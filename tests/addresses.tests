@@ -1,0 +1,122 @@
+// Draws clock times and addresses from their parts, and puts them among drawn prose and rules.
+
+import nobreak { Profile, Rule, respace }
+import nobreak/languages
+import ../helpers { DrawnProfile, Picks, prose }
+
+// Makes each choice from the next of some drawn numbers.
+type Dice { rolls: [u8; 32], used: Size = 0 }
+
+fn Dice.below(edit self, count: Int) -> Int {
+  @used += 1
+  Int(@rolls[@used % 32]) % count
+}
+
+// `options` has a space between each two, and ∅ stands for nothing.
+fn Dice.pick(edit self, options: Str) -> Text {
+  list = options.words().list()
+  list[@below(list.size)].replace("∅", "")
+}
+
+fn Dice.clock_time(edit self) -> Text {
+  hour = @below(24).zero_pad(1 + @below(2))
+  minute = @below(60).zero_pad(2)
+  match @below(4) {
+    0 => "{hour}{@pick("h H . :")}{minute}"
+    1 => "{hour}:{minute}{@pick("am PM p.m h")}"
+    2 => "{hour}:{minute}-{@below(24)}:{minute}"
+    else =>
+      "{@pick("∅ 2027-01-07T")}{hour}:{minute}:59{@pick("∅ .5 ,25")}{@pick("∅ Z +01:00 -0500")}"
+  }
+}
+
+fn Dice.name(edit self) -> Text { @pick("a J kg 10 1password 3m x-y a_b exämple e\u{301} мир") }
+
+fn Dice.domain(edit self) -> Text { "{@pick("∅ www. 1.")}{@name()}.{@pick("fr com co.uk")}" }
+
+fn Dice.ipv4(edit self) -> Text { "{@below(256)}.{@below(256)}.{@below(256)}.{@below(256)}" }
+
+fn Dice.ipv6(edit self) -> Text {
+  "{@pick("∅ fe80 2001:db8 64:ff9b 1")}::{@pick("∅ 1 a ffff:10.0.0.1 8a2e:370 1%eth0")}"
+}
+
+fn Dice.network_address(edit self) -> Text {
+  match @below(4) {
+    0 => "{@ipv4()}{@pick("∅ :22 /24")}"
+    1 => "{@ipv6()}{@pick("∅ /64")}"
+    2 => "[{@ipv6()}]:{@below(256)}"
+    else => List.filled_by(6, _ => @below(256).hex(2)).join(@pick(": -"))
+  }
+}
+
+fn Dice.web_address(edit self) -> Text {
+  start = match @below(3) {
+    0 => @domain()
+    1 => "{@pick("http https git+ssh")}://{@pick("∅ ann:pw@")}{@domain()}"
+    else => "http://{@network_address()}"
+  }
+
+  path = @pick("∅ / /a /~ann/ /a;b,c /a_(b) /a%20b /1,5 /a:b!c /@ann /$x*y")
+  "{start}{path}{@pick("∅ ?a ?q= ?a=1&b[]=2 ?a=b;c ?a=x|y ?t=10:30")}{@pick("∅ # #top #!/a")}"
+}
+
+fn Dice.email_address(edit self) -> Text {
+  user = "{@name()}{@pick("∅ .lee +news 'Neil _ =x %b")}"
+  "{@pick("∅ ∅ mailto:")}{user}@{@domain()}{@pick("∅ ?subject=Hi")}"
+}
+
+fn Dice.file_address(edit self) -> Text {
+  slash = @pick(`/ \`)
+  start = @pick("∅ . .. ../.. ~ ~ann .git C: src {slash}server")
+  "{start}{slash}{@pick("∅ a.txt .a 10kg a,b a(1).txt *.stet")}{@pick("∅ {slash}")}"
+}
+
+type Sort = clock_time | web | email | network | file
+
+fn drawn_address(sort: Sort, rolls: [u8; 32]) -> Text {
+  var dice = Dice { rolls }
+  match sort {
+    :clock_time => dice.clock_time()
+    :web => dice.web_address()
+    :email => dice.email_address()
+    :network => dice.network_address()
+    :file => dice.file_address()
+  }
+}
+
+// This shows every gap that the package sees.
+const everywhere = Profile {
+  rules: [Rule { name: "everywhere", spacing: :ordinary, priority: 0, inserts: true }],
+  limit: 0,
+}
+
+fn spread(text: Str) -> Text { respace(text, everywhere).text }
+
+test "a clock time or an address has no gap, and takes in none of the marks around it" (
+  rolls: [u8; 32],
+) {
+  for sort in Sort.all {
+    kept = drawn_address(sort, rolls)
+    expect spread(kept) == kept
+    expect spread("«({kept})»") == "« ( {kept} ) »"
+    for mark in [",", ".", ";", "?", "!"] { expect spread("{kept}{mark}") == "{kept} {mark}" }
+  }
+}
+
+test "clock times and addresses come out as they went in, under any rules" (
+  before: Picks,
+  sort: Sort,
+  rolls: [u8; 32],
+  after: Picks,
+  drawn: DrawnProfile,
+) {
+  kept = drawn_address(sort, rolls)
+
+  // The prose has no §, so these show that it's this copy of the address that's found.
+  text = "{prose(before)}§ {kept} §{prose(after)}"
+  for profile in [drawn.profile(), languages.french()] {
+    (_, from_address) = respace(text, profile).text.cut_text("§")
+    (between, _) = (from_address else panic("a § was lost")).cut_text("§")
+    expect between.contains(kept)
+  }
+}
