@@ -2,7 +2,7 @@
 
 import ./rules { Rule, Spacing, winner }
 import ./spaces { is_all_spaces, without_spaces }
-import ./tokens { Token, joined }
+import ./tokens { Split, joined }
 
 // Why a rule couldn't have its way.
 pub type Reason =
@@ -12,29 +12,29 @@ pub type Reason =
 // A case's number is the position of the rule that won the gap.
 pub type Gap = unchanged | ruled(Size) | given_up(Size, Reason)
 
-pub spec fn changes_only_spaces(planned: [Gap], tokens: [Token]) -> Bool {
-  planned.size == tokens.size and every at in 0..tokens.size {
-    planned[at] is :unchanged or without_spaces(tokens[at].space_before).is_empty()
+pub spec fn changes_only_spaces(planned: [Gap], spaces: [Str]) -> Bool {
+  planned.size == spaces.size and every at in 0..spaces.size {
+    planned[at] is :unchanged or without_spaces(spaces[at]).is_empty()
   }
 }
 
 // Gives each gap to the rule that wins it.
-pub fn plan(tokens: [Token], rules: [Rule]) -> List<Gap> {
-  claim changes_only_spaces(result, tokens)
+pub fn plan(parts: Split, rules: [Rule]) -> List<Gap> {
+  claim changes_only_spaces(result, parts.spaces)
 
-  List.filled_by(tokens.size, at => plan_gap(tokens, at, rules))
+  List.filled_by(parts.tokens.size, at => plan_gap(parts, at, rules))
 }
 
-fn plan_gap(tokens: [Token], at: Size, rules: [Rule]) -> Gap {
-  require at < tokens.size
-  claim result is :unchanged or without_spaces(tokens[at].space_before).is_empty()
+fn plan_gap(parts: Split, at: Size, rules: [Rule]) -> Gap {
+  require at < parts.tokens.size
+  claim result is :unchanged or without_spaces(parts.spaces[at]).is_empty()
 
-  space = tokens[at].space_before
+  space = parts.spaces[at]
   if not is_all_spaces(space) { return :unchanged }
 
   // A winner that doesn't insert still wins. If a weaker rule could add a space, a second pass
   // would hand that space to the winner.
-  position = winner(rules, tokens[..at], tokens[at..]) else return :unchanged
+  position = winner(rules, parts.tokens[..at], parts.tokens[at..]) else return :unchanged
   if space.is_empty() and not rules[position].adds_space() { return :unchanged }
 
   :ruled(position)
@@ -53,24 +53,23 @@ pub fn Gap.give_up(edit self, reason: Reason) {
   self = :given_up(rule, reason)
 }
 
-// Returns what goes before `token` in the respaced text.
-pub fn Gap.space(self, token: Token, rules: [Rule]) -> Str {
-  claim result == token.space_before
-    or (self is not :unchanged and without_spaces(result).is_empty())
+// Returns what the gap has in the respaced text, if it `came` with that space.
+pub fn Gap.space(self, came: Str, rules: [Rule]) -> Str {
+  claim result == came or (self is not :unchanged and without_spaces(result).is_empty())
 
   match self {
-    :unchanged | :given_up(_, :would_merge) => token.space_before
+    :unchanged | :given_up(_, :would_merge) => came
     :given_up(_, :too_long) => Spacing.ordinary.space
     :ruled(position) => rules[position].spacing.space
   }
 }
 
 // Returns the text on each side of gap `at`, as far as the next space in the respaced text.
-pub fn sides(planned: [Gap], tokens: [Token], rules: [Rule], at: Size) -> (Text, Text) {
-  require 0 < at < tokens.size
+pub fn sides(planned: [Gap], parts: Split, rules: [Rule], at: Size) -> (Text, Text) {
+  require 0 < at < parts.tokens.size
 
   var first = at - 1, end = at + 1
-  while first > 0 and planned[first].space(tokens[first], rules).is_empty() { first -= 1 }
-  while end < tokens.size and planned[end].space(tokens[end], rules).is_empty() { end += 1 }
-  (joined(tokens[first..at]), joined(tokens[at..end]))
+  while first > 0 and planned[first].space(parts.spaces[first], rules).is_empty() { first -= 1 }
+  while end < planned.size and planned[end].space(parts.spaces[end], rules).is_empty() { end += 1 }
+  (joined(parts.tokens[first..at]), joined(parts.tokens[at..end]))
 }

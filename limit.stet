@@ -4,7 +4,7 @@ import ./gaps { Gap, only_gives_up }
 import ./release { Bond }
 import ./rules { Profile }
 import ./spaces { is_no_break }
-import ./tokens { Token, length }
+import ./tokens { Split, length }
 
 // Tokens that no line could break between if every bond were kept.
 type Chain {
@@ -14,13 +14,13 @@ type Chain {
   column: Size = 0,
 }
 
-pub fn release_long_runs(edit plan: [Gap], tokens: [Token], profile: Profile) {
-  require plan.size == tokens.size
+pub fn release_long_runs(edit plan: [Gap], parts: Split, profile: Profile) {
+  require plan.size == parts.tokens.size
   claim only_gives_up(old plan, plan)
 
   var chain = Chain {}
-  for at, token in tokens {
-    space = plan[at].space(token, profile.rules)
+  for at, token in parts.tokens {
+    space = plan[at].space(parts.spaces[at], profile.rules)
     if plan[at] is :ruled(rule) and profile.rules[rule].spacing.is_bond {
       chain.add_bond(at, profile.rules[rule].priority, space.char_count())
     } else if at > 0 and space.chars.all(c => is_no_break(c)) {

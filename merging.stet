@@ -3,11 +3,11 @@
 
 import ./gaps { Gap, only_gives_up }
 import ./rules { Rule }
-import ./tokens { Token, joined, split }
+import ./tokens { Split, Token, joined, split }
 
 // Gives up each removal that would end up inside a token.
-pub fn keep_tokens_apart(edit plan: [Gap], tokens: [Token], rules: [Rule]) {
-  require plan.size == tokens.size
+pub fn keep_tokens_apart(edit plan: [Gap], parts: Split, rules: [Rule]) {
+  require plan.size == parts.tokens.size
   claim only_gives_up(old plan, plan)
 
   // Keeping one space can change how the rest of its stretch reads, so that's judged again.
@@ -15,20 +15,23 @@ pub fn keep_tokens_apart(edit plan: [Gap], tokens: [Token], rules: [Rule]) {
   while not is_settled {
     is_settled = true
     var first: Size = 0
-    for end in 1..=tokens.size {
-      if end < tokens.size and plan[end].space(tokens[end], rules).is_empty() { continue }
+    for end in 1..=plan.size {
+      if end < plan.size and plan[end].space(parts.spaces[end], rules).is_empty() { continue }
 
-      if give_up_merges(edit plan[first..end], tokens[first..end]) { is_settled = false }
+      if give_up_merges(edit plan[first..end], parts.tokens[first..end], parts.spaces[first..end]) {
+        is_settled = false
+      }
+
       first = end
     }
   }
 }
 
 // `stretch` is tokens that the plan would leave touching. Returns whether anything was given up.
-fn give_up_merges(edit plan: [Gap], stretch: [Token]) -> Bool {
+fn give_up_merges(edit plan: [Gap], stretch: [Token], spaces: [Str]) -> Bool {
   claim only_gives_up(old plan, plan)
 
-  if stretch[1..].all(token => token.space_before.is_empty()) { return false }
+  if spaces[1..].all(space => space.is_empty()) { return false }
 
   var token_ends = Set<Int>(), offset = 0
   for token in split(joined(stretch)).tokens {
@@ -40,7 +43,7 @@ fn give_up_merges(edit plan: [Gap], stretch: [Token]) -> Bool {
   offset = 0
   for at in 1..stretch.size {
     offset += stretch[at - 1].text.size
-    if stretch[at].space_before.is_empty() or token_ends.has(offset) { continue }
+    if spaces[at].is_empty() or token_ends.has(offset) { continue }
 
     plan[at].give_up(:would_merge)
     gave_up = true

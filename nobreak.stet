@@ -8,7 +8,7 @@ import ./merging
 import ./patterns
 import ./rules
 import ./spaces { without_spaces, without_spaces_join }
-import ./tokens
+import ./tokens { written }
 
 pub type Profile = rules.Profile
 pub type Rule = rules.Rule
@@ -40,16 +40,17 @@ pub fn respace(text: Str, profile: Profile) -> Respaced {
   claim without_spaces(result.text) == without_spaces(text)
 
   parts = tokens.split(text)
-  var plan = gaps.plan(parts.tokens, profile.rules)
-  merging.keep_tokens_apart(edit plan, parts.tokens, profile.rules)
-  limit.release_long_runs(edit plan, parts.tokens, profile)
+  var plan = gaps.plan(parts, profile.rules)
+  merging.keep_tokens_apart(edit plan, parts, profile.rules)
+  limit.release_long_runs(edit plan, parts, profile)
 
   var output = "", given_up = List<GivenUp>()
   for at, token in parts.tokens {
-    invariant without_spaces(output) + without_spaces(parts.source_from(at)) == without_spaces(text)
+    invariant is_utf8(written(parts.tokens, parts.spaces, 0, at))
+    invariant without_spaces(output) == without_spaces(written(parts.tokens, parts.spaces, 0, at))
 
     if plan[at] is :given_up(rule, reason) {
-      (left, right) = gaps.sides(plan, parts.tokens, profile.rules, at)
+      (left, right) = gaps.sides(plan, parts, profile.rules, at)
       given_up.push(GivenUp {
         at: output.size,
         left,
@@ -59,12 +60,17 @@ pub fn respace(text: Str, profile: Profile) -> Respaced {
       })
     }
 
-    space = plan[at].space(token, profile.rules)
-    prove without_spaces(space) == without_spaces(token.space_before)
-    spec rest = parts.source_from(at + 1)
-    prove parts.source_from(at) == token.space_before.bytes + (token.text.bytes + rest)
-    proof without_spaces_join(token.space_before, token.text.bytes + rest)
+    space = plan[at].space(parts.spaces[at], profile.rules)
+    prove without_spaces(space) == without_spaces(parts.spaces[at])
+    spec before = written(parts.tokens, parts.spaces, 0, at)
+    prove written(parts.tokens, parts.spaces, 0, at + 1)
+      == before + parts.spaces[at].bytes + token.text.bytes
+    proof utf8_join(before, parts.spaces[at])
+    proof utf8_join(before + parts.spaces[at].bytes, token.text)
+    proof without_spaces_join(before, parts.spaces[at])
+    proof without_spaces_join(before + parts.spaces[at].bytes, token.text)
     proof without_spaces_join(output, space)
+    proof without_spaces_join(output.bytes + space.bytes, token.text)
     output.add(space)
     output.add(token.text)
   }

@@ -156,19 +156,20 @@ test "clock times and addresses come out as they went in" (
 data SeenGap { at: Size, before: Text, after: Text, rule: Rule? }
 
 fn seen_gaps(text: Str, result: Respaced, profile: Profile) -> List<SeenGap> {
-  before = tokens.split(text).tokens
+  before = tokens.split(text)
+  after = tokens.split(result.text)
   var seen = List<SeenGap>(), at = 0
-  for i, token in tokens.split(result.text).tokens {
-    space = before[i].space_before
-    matching = profile.rules.filter(rule => rule.matches(before[..i], before[i..]))
+  for i, token in after.tokens {
+    space = before.spaces[i]
+    matching = profile.rules.filter(rule => rule.matches(before.tokens[..i], before.tokens[i..]))
     var rule: Rule? = matching.sorted_by(each_rule => -each_rule.priority).first()
     if space.has('\n') or space.has('\t') { rule = none }
     if space.is_empty() and rule is some(top) and (not top.inserts or top.spacing == :absent) {
       rule = none
     }
 
-    seen.push(SeenGap { at, before: space, after: token.space_before, rule })
-    at += token.space_before.size + token.text.size
+    seen.push(SeenGap { at, before: space, after: after.spaces[i], rule })
+    at += after.spaces[i].size + token.text.size
   }
 
   seen
@@ -196,8 +197,10 @@ test "each gap gets what its strongest rule asks for, or is listed" (
 fn run_around(text: Str, at: Size) -> Int {
   (_, before) = unicode.split_suffix_where(text[..at], c => not can_break_at(c))
   (after, _) = unicode.split_prefix_where(text[at..], c => not can_break_at(c))
-  tokens.split(unicode.trim(before + after)).tokens
-    .sum(token => token.space_before.char_count() + tokens.length(token.text))
+  run = unicode.trim(before + after)
+  parts = tokens.split(run)
+  parts.spaces.sum(space => space.char_count())
+    + parts.tokens.sum(token => tokens.length(token.text))
 }
 
 fn can_break_at(c: Char) -> Bool { c is ' ' | '\u{2009}' | '\n' | '\t' }

@@ -11,42 +11,66 @@ import ./spaces { is_blank }
 // `other` is a punctuation mark, a symbol, a clock time, or anything else that fits neither.
 pub type Kind = word | number | other
 
-pub data Token {
-  space_before: Str,  // This is empty if the token touches the one before it.
-  text: Str,
-  kind: Kind,
+pub data Token { text: Str, kind: Kind }
+
+// The spaces are kept apart from the tokens, so that code which is only given tokens can't depend
+// on them.
+pub data Split {
+  tokens: List<Token>,
+  spaces: List<Str>,  // What's before each token. It's empty if the token touches the one before.
+  trailing_space: Str,
+} where spaces.size == tokens.size
+
+// The tokens from `first` up to `end`, each with its space before it.
+pub spec fn written(tokens: [Token], spaces: [[u8]], first: Int, end: Int) -> [u8] {
+  if not (0 <= first < end <= min(tokens.size, spaces.size)) { return [] }
+
+  written(tokens, spaces, first, end - 1) + spaces[end - 1] + tokens[end - 1].text.bytes
 }
 
-pub data Split { tokens: List<Token>, trailing_space: Str }
-
-// The text that `tokens` came from.
-spec fn source(tokens: [Token]) -> [u8] {
-  tokens.flat_map(token => token.space_before.bytes + token.text.bytes)
+// The text that was split.
+pub spec fn Split.source(self) -> [u8] {
+  written(@tokens, @spaces, 0, @tokens.size) + @trailing_space.bytes
 }
 
-// The text from the gap before token `at` to the end.
-pub spec fn Split.source_from(self, at: Int) -> [u8] {
-  require 0 <= at <= @tokens.size
-
-  source(@tokens[at..]) + @trailing_space.bytes
+proof fn written_ignores_later(
+  tokens: [Token],
+  spaces: [[u8]],
+  token: Token,
+  space: [u8],
+  end: Int,
+) {
+  require 0 <= end <= min(tokens.size, spaces.size)
+  claim written(tokens + [token], spaces + [space], 0, end) == written(tokens, spaces, 0, end)
 }
 
 pub fn split(text: Str) -> Split {
-  claim result.source_from(0) == text.bytes
+  claim result.source() == text.bytes
 
-  var tokens = List<Token>(), rest = text
+  var tokens = List<Token>(), spaces = List<Str>(), rest = text
   loop {
+    invariant spaces.size == tokens.size
+    invariant written(tokens, spaces, 0, tokens.size) + rest.bytes == text.bytes
+
     (space, after_space) = unicode.split_prefix_where(rest, c => is_blank(c))
-    if after_space.is_empty() { return Split { tokens, trailing_space: space } }
+    if after_space.is_empty() { return Split { tokens, spaces, trailing_space: space } }
 
     (solid, after_solid) = unicode.split_prefix_where(after_space, c => not is_blank(c))
     var space_before = space, left = solid
     while not left.is_empty() {
-      invariant source(tokens) + space_before.bytes + left.bytes + after_solid.bytes == text.bytes
+      invariant spaces.size == tokens.size
+      invariant written(tokens, spaces, 0, tokens.size)
+          + space_before.bytes
+          + left.bytes
+          + after_solid.bytes
+        == text.bytes
       invariant space_before.is_empty() or not left.is_empty()
 
       size = token_size(left)
-      tokens.push(Token { space_before, text: left[..size], kind: kind_of(left[..size]) })
+      token = Token { text: left[..size], kind: kind_of(left[..size]) }
+      proof written_ignores_later(tokens, spaces, token, space_before, tokens.size)
+      tokens.push(token)
+      spaces.push(space_before)
       space_before = ""
       left = left[size..]
     }

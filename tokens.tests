@@ -73,15 +73,17 @@ test "each token has its kind" {
 test "the tokens and their spaces make up the text" (picks: Picks, noise: Text) {
   text = prose(picks) + noise
   parts = split(text)
-  joined = parts.tokens.map(token => "{token.space_before}{token.text}").join("")
+  joined =
+    List.filled_by(parts.tokens.size, at => "{parts.spaces[at]}{parts.tokens[at].text}").join("")
   expect joined + parts.trailing_space == text
 }
 
 test "a space between two tokens leaves every token as it was" (picks: Picks) {
   text = prose(picks)
   var at = 0
-  for token in split(text).tokens {
-    at += token.space_before.size + token.text.size
+  parts = split(text)
+  for i, token in parts.tokens {
+    at += parts.spaces[i].size + token.text.size
     expect texts("{text[..at]} {text[at..]}") == texts(text)
   }
 }
