@@ -1,8 +1,8 @@
 // What becomes of each gap. A list of gaps has one for each token, which is the gap before it.
 
 import ./rules { Rule, Spacing, winner }
-import ./spaces { is_all_spaces, without_spaces }
-import ./tokens { Split, joined }
+import ./spaces { is_all_spaces, without_spaces, without_spaces_join }
+import ./tokens { Split, written }
 
 // Why a rule couldn't have its way.
 pub type Reason =
@@ -21,12 +21,14 @@ pub spec fn changes_only_spaces(planned: [Gap], spaces: [Str]) -> Bool {
 // Gives each gap to the rule that wins it.
 pub fn plan(parts: Split, rules: [Rule]) -> List<Gap> {
   claim changes_only_spaces(result, parts.spaces)
+  claim fits(result, parts, rules)
 
   List.filled_by(parts.tokens.size, at => plan_gap(parts, at, rules))
 }
 
 fn plan_gap(parts: Split, at: Size, rules: [Rule]) -> Gap {
   require at < parts.tokens.size
+  claim result is :unchanged or (result is :ruled(rule) and rule < rules.size)
   claim result is :unchanged or without_spaces(parts.spaces[at]).is_empty()
 
   space = parts.spaces[at]
@@ -53,9 +55,37 @@ pub fn Gap.give_up(edit self, reason: Reason) {
   self = :given_up(rule, reason)
 }
 
+// The plan has a gap for each token, and only names rules that there are.
+pub spec fn fits(planned: [Gap], parts: Split, rules: [Rule]) -> Bool {
+  planned.size == parts.tokens.size and every at in 0..planned.size {
+    if planned[at] is :ruled(rule) | :given_up(rule, _) { rule < rules.size }
+  }
+}
+
+spec fn Gap.spaced(self, came: [u8], rules: [Rule]) -> [u8] {
+  match self {
+    :ruled(rule) if rule < rules.size => rules[rule].spacing.space.bytes
+    :given_up(_, :too_long) => " ".bytes
+    else => came
+  }
+}
+
+// What each gap has in the text that the plan gives.
+pub spec fn spaces_of(planned: [Gap], parts: Split, rules: [Rule]) -> [[u8]] {
+  opaque
+
+  claim result.size == parts.spaces.size
+  claim every at in 0..result.size {
+    result[at] == (planned.get(at) else :unchanged).spaced(parts.spaces[at], rules)
+  }
+
+  range_list(0, parts.spaces.size)
+    .map(at => (planned.get(at) else :unchanged).spaced(parts.spaces[at], rules))
+}
+
 // Returns what the gap has in the respaced text, if it `came` with that space.
 pub fn Gap.space(self, came: Str, rules: [Rule]) -> Str {
-  claim result == came or (self is not :unchanged and without_spaces(result).is_empty())
+  claim result == @spaced(came, rules)
 
   match self {
     :unchanged | :given_up(_, :would_merge) => came
@@ -64,12 +94,27 @@ pub fn Gap.space(self, came: Str, rules: [Rule]) -> Str {
   }
 }
 
-// Returns the text on each side of gap `at`, as far as the next space in the respaced text.
-pub fn sides(planned: [Gap], parts: Split, rules: [Rule], at: Size) -> (Text, Text) {
-  require 0 < at < parts.tokens.size
+pub proof fn keeps_other_characters(planned: [Gap], parts: Split, rules: [Rule], end: Int) {
+  require changes_only_spaces(planned, parts.spaces), 0 <= end <= planned.size
 
-  var first = at - 1, end = at + 1
-  while first > 0 and planned[first].space(parts.spaces[first], rules).is_empty() { first -= 1 }
-  while end < planned.size and planned[end].space(parts.spaces[end], rules).is_empty() { end += 1 }
-  (joined(parts.tokens[first..at]), joined(parts.tokens[at..end]))
+  spec spaces = spaces_of(planned, parts, rules)
+  spec before = written(parts.tokens, parts.spaces, 0, end)
+  spec after = written(parts.tokens, spaces, 0, end)
+  claim is_utf8(before) and is_utf8(after) and without_spaces(after) == without_spaces(before)
+
+  if end > 0 {
+    keeps_other_characters(planned, parts, rules, end - 1)
+    prove is_utf8(spaces[end - 1])
+      and without_spaces(spaces[end - 1]) == without_spaces(parts.spaces[end - 1])
+    without_spaces_join(written(parts.tokens, parts.spaces, 0, end - 1), parts.spaces[end - 1])
+    without_spaces_join(written(parts.tokens, spaces, 0, end - 1), spaces[end - 1])
+    without_spaces_join(
+      written(parts.tokens, parts.spaces, 0, end - 1) + parts.spaces[end - 1].bytes,
+      parts.tokens[end - 1].text,
+    )
+    without_spaces_join(
+      written(parts.tokens, spaces, 0, end - 1) + spaces[end - 1],
+      parts.tokens[end - 1].text,
+    )
+  }
 }

@@ -3,7 +3,8 @@
 
 import ./gaps { Gap, only_gives_up }
 import ./rules { Rule }
-import ./tokens { Split, Token, joined, split }
+import ./stretches { joined }
+import ./tokens { Split, Token, split }
 
 // Gives up each removal that would end up inside a token.
 pub fn keep_tokens_apart(edit plan: [Gap], parts: Split, rules: [Rule]) {
@@ -34,7 +35,7 @@ fn give_up_merges(edit plan: [Gap], stretch: [Token], spaces: [Str]) -> Bool {
   if spaces[1..].all(space => space.is_empty()) { return false }
 
   var token_ends = Set<Int>(), offset = 0
-  for token in split(joined(stretch)).tokens {
+  for token in split(joined(stretch, 0, stretch.size)).tokens {
     offset += token.text.size
     token_ends.add(offset)
   }

@@ -28,4 +28,5 @@ pub spec fn without_spaces(text: [u8]) -> [Int] {
 pub proof fn without_spaces_join(a: [u8], b: [u8]) {
   require is_utf8(a)
   claim without_spaces(a + b) == without_spaces(a) + without_spaces(b)
+  claim if is_utf8(b) { is_utf8(a + b) }
 }

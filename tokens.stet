@@ -82,9 +82,6 @@ pub fn split(text: Str) -> Split {
 // Returns the texts of the tokens in `text`.
 pub fn texts(text: Str) -> List<Text> { split(text).tokens.map(token => copy token.text) }
 
-// Puts tokens together with no spaces.
-pub fn joined(tokens: [Token]) -> Text { tokens.map(token => token.text).join("") }
-
 // Counts characters as a reader would: a letter with its accents is one, and a soft hyphen is none.
 pub fn length(text: Str) -> Size {
   if text.is_ascii() { return text.size }

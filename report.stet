@@ -1,0 +1,106 @@
+// Writes out a text by its plan, and lists what was given up.
+
+import ./gaps { Gap, Reason, fits, spaces_of }
+import ./rules { Rule }
+import ./stretches { joined, run_together, stretch_end, stretch_start, touching }
+import ./tokens { Split, Token, written }
+
+pub data Respaced {
+  text: Text,
+  given_up: List<GivenUp>,  // In the order of the text.
+}
+
+// A bond that a rule asked for and didn't get.
+pub data GivenUp {
+  at: Size,     // Where its gap begins in the respaced text, in bytes.
+  left: Text,   // What comes before the gap, back to the previous space.
+  right: Text,  // What comes after it, up to the next space.
+  rule: Text,   // The rule's name.
+  reason: Reason,
+}
+
+// `bond` has the position and the two sides of gap `at`, in the text that has these spaces.
+pub spec fn points_to(bond: GivenUp, tokens: [Token], spaces: [[u8]], at: Int) -> Bool {
+  0 < at < spaces.size
+    and bond.at == written(tokens, spaces, 0, at).size
+    and bond.left == run_together(tokens, stretch_start(touching(spaces), at - 1), at)
+    and bond.right == run_together(tokens, at, stretch_end(touching(spaces), at))
+}
+
+pub spec fn lists(bond: GivenUp, parts: Split, plan: [Gap], rules: [Rule], at: Int) -> Bool {
+  plan.get(at) is some(:given_up(rule, reason))
+    and rule < rules.size
+    and bond.rule == rules[rule].name
+    and bond.reason == reason
+    and points_to(bond, parts.tokens, spaces_of(plan, parts, rules), at)
+}
+
+// The gaps before `end` that were given up, in order.
+pub spec fn given_up_gaps(plan: [Gap], end: Int) -> [Int] {
+  require 0 <= end <= plan.size
+  claim every at in result { 0 <= at < end and plan[at] is :given_up(_, _) }
+  claim every at in 0..end {
+    if plan[at] is :given_up(_, _) { result.has(at) }
+  }
+
+  claim every b in 0..result.size {
+    every a in 0..b { result[a] < result[b] }
+  }
+
+  if end == 0 { return [] }
+  before = given_up_gaps(plan, end - 1)
+  if plan[end - 1] is :given_up(_, _) { before + [end - 1] } else { before }
+}
+
+pub fn report(parts: Split, plan: [Gap], rules: [Rule]) -> Respaced {
+  proved require fits(plan, parts, rules)
+  spec spaces = spaces_of(plan, parts, rules)
+  spec listed = given_up_gaps(plan, plan.size)
+  claim result.text == written(parts.tokens, spaces, 0, plan.size) + parts.trailing_space.bytes
+  claim result.given_up.size == listed.size
+  claim every i in 0..listed.size { lists(result.given_up[i], parts, plan, rules, listed[i]) }
+
+  var text = "", given_up = List<GivenUp>()
+  for at, token in parts.tokens {
+    spec so_far = given_up_gaps(plan, at)
+
+    invariant text == written(parts.tokens, spaces, 0, at)
+    invariant given_up.size == so_far.size
+    invariant every i in 0..so_far.size { lists(given_up[i], parts, plan, rules, so_far[i]) }
+
+    if plan[at] is :given_up(rule, reason) {
+      (left, right) = sides(parts, plan, rules, at)
+      given_up.push(GivenUp { at: text.size, left, right, rule: rules[rule].name, reason })
+    }
+
+    text.add(plan[at].space(parts.spaces[at], rules))
+    text.add(token.text)
+  }
+
+  text.add(parts.trailing_space)
+  Respaced { text, given_up }
+}
+
+// Returns the text on each side of gap `at`, as far as the next space in the respaced text.
+fn sides(parts: Split, plan: [Gap], rules: [Rule], at: Size) -> (Text, Text) {
+  require 0 < at < plan.size
+  proved require fits(plan, parts, rules)
+  spec touches = touching(spaces_of(plan, parts, rules))
+  claim result.0 == run_together(parts.tokens, stretch_start(touches, at - 1), at)
+  claim result.1 == run_together(parts.tokens, at, stretch_end(touches, at))
+
+  var first = at - 1, end = at + 1
+  while first > 0 and plan[first].space(parts.spaces[first], rules).is_empty() {
+    invariant first < at and stretch_start(touches, first) == stretch_start(touches, at - 1)
+
+    first -= 1
+  }
+
+  while end < plan.size and plan[end].space(parts.spaces[end], rules).is_empty() {
+    invariant at < end <= plan.size and stretch_end(touches, end - 1) == stretch_end(touches, at)
+
+    end += 1
+  }
+
+  (joined(parts.tokens, first, at), joined(parts.tokens, at, end))
+}
