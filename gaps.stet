@@ -1,6 +1,6 @@
 // What becomes of each gap. A list of gaps has one for each token, which is the gap before it.
 
-import ./rules { Rule, Spacing, winner }
+import ./rules { Rule, Spacing, is_strongest, winner }
 import ./spaces { is_all_spaces, without_spaces, without_spaces_join }
 import ./tokens { Split, written }
 
@@ -12,9 +12,26 @@ pub type Reason =
 // A case's number is the position of the rule that won the gap.
 pub type Gap = unchanged | ruled(Size) | given_up(Size, Reason)
 
+// The rule wins the gap before token `at`, and may change it. That's so if the gap has nothing but
+// spaces, and has at least one unless the rule inserts.
+pub spec fn applies(rules: [Rule], rule: Int, parts: Split, at: Int) -> Bool {
+  0 <= at < parts.tokens.size
+    and is_strongest(rules, rule, parts.tokens[..at], parts.tokens[at..])
+    and without_spaces(parts.spaces[at]).is_empty()
+    and (not parts.spaces[at].is_empty()
+      or (rules[rule].inserts and rules[rule].spacing != :absent))
+}
+
 pub spec fn changes_only_spaces(planned: [Gap], spaces: [Str]) -> Bool {
   planned.size == spaces.size and every at in 0..spaces.size {
     planned[at] is :unchanged or without_spaces(spaces[at]).is_empty()
+  }
+}
+
+pub spec fn Gap.follows_rules(self, parts: Split, at: Int, rules: [Rule]) -> Bool {
+  match self {
+    :unchanged => every rule in 0..rules.size { not applies(rules, rule, parts, at) }
+    :ruled(rule) | :given_up(rule, _) => applies(rules, rule, parts, at)
   }
 }
 
@@ -22,14 +39,16 @@ pub spec fn changes_only_spaces(planned: [Gap], spaces: [Str]) -> Bool {
 pub fn plan(parts: Split, rules: [Rule]) -> List<Gap> {
   claim changes_only_spaces(result, parts.spaces)
   claim fits(result, parts, rules)
+  claim every at, gap in result {
+    gap is not :given_up(_, _) and gap.follows_rules(parts, at, rules)
+  }
 
   List.filled_by(parts.tokens.size, at => plan_gap(parts, at, rules))
 }
 
 fn plan_gap(parts: Split, at: Size, rules: [Rule]) -> Gap {
   require at < parts.tokens.size
-  claim result is :unchanged or (result is :ruled(rule) and rule < rules.size)
-  claim result is :unchanged or without_spaces(parts.spaces[at]).is_empty()
+  claim result is not :given_up(_, _) and result.follows_rules(parts, at, rules)
 
   space = parts.spaces[at]
   if not is_all_spaces(space) { return :unchanged }

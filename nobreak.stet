@@ -6,6 +6,7 @@ import ./gaps
 import ./limit
 import ./merging
 import ./patterns
+import ./promises
 import ./report
 import ./rules
 import ./spaces { without_spaces, without_spaces_join }
@@ -28,6 +29,13 @@ pub fn one_of(list: Str) -> Pattern { :listed(patterns.Phrases.new(list)) }
 pub fn respace(text: Str, profile: Profile) -> Respaced {
   claim without_spaces(result.text) == without_spaces(text)
 
+  // The new text is the old one's tokens, each after its new space. The rest is about those spaces.
+  spec old_parts = tokens.split(text)
+  spec spaces = gaps.spaces_of(decide(old_parts, profile), old_parts, profile.rules)
+  claim result.text
+    == written(old_parts.tokens, spaces, 0, spaces.size) + old_parts.trailing_space.bytes
+  claim promises.follows_priority(old_parts, spaces, result.given_up, profile.rules)
+
   parts = tokens.split(text)
   plan = decide(parts, profile)
   proof gaps.keeps_other_characters(plan, parts, profile.rules, plan.size)
@@ -36,12 +44,15 @@ pub fn respace(text: Str, profile: Profile) -> Respaced {
     written(parts.tokens, gaps.spaces_of(plan, parts, profile.rules), 0, plan.size),
     parts.trailing_space,
   )
-  report.report(parts, plan, profile.rules)
+  respaced = report.report(parts, plan, profile.rules)
+  proof promises.priority_is_followed(parts, plan, respaced.given_up, profile.rules)
+  respaced
 }
 
 internal fn decide(parts: tokens.Split, profile: Profile) -> List<gaps.Gap> {
   claim gaps.fits(result, parts, profile.rules)
   claim gaps.changes_only_spaces(result, parts.spaces)
+  claim every at, gap in result { gap.follows_rules(parts, at, profile.rules) }
 
   var plan = gaps.plan(parts, profile.rules)
   merging.keep_tokens_apart(edit plan, parts, profile.rules)

@@ -52,13 +52,18 @@ pub spec fn given_up_gaps(plan: [Gap], end: Int) -> [Int] {
   if plan[end - 1] is :given_up(_, _) { before + [end - 1] } else { before }
 }
 
+// There's one entry for each gap that the plan gave up, in order.
+pub spec fn is_list_of(given_up: [GivenUp], parts: Split, plan: [Gap], rules: [Rule]) -> Bool {
+  listed = given_up_gaps(plan, plan.size)
+  given_up.size == listed.size
+    and every i in 0..listed.size { lists(given_up[i], parts, plan, rules, listed[i]) }
+}
+
 pub fn report(parts: Split, plan: [Gap], rules: [Rule]) -> Respaced {
   proved require fits(plan, parts, rules)
   spec spaces = spaces_of(plan, parts, rules)
-  spec listed = given_up_gaps(plan, plan.size)
   claim result.text == written(parts.tokens, spaces, 0, plan.size) + parts.trailing_space.bytes
-  claim result.given_up.size == listed.size
-  claim every i in 0..listed.size { lists(result.given_up[i], parts, plan, rules, listed[i]) }
+  claim is_list_of(result.given_up, parts, plan, rules)
 
   var text = "", given_up = List<GivenUp>()
   for at, token in parts.tokens {

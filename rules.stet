@@ -32,20 +32,20 @@ internal fn Rule.matches(self, before: [Token], after: [Token]) -> Bool {
 
 internal fn Rule.adds_space(self) -> Bool { @inserts and @spacing != :absent }
 
+// Rule `best` matches, and every other that does is weaker, or is as strong and listed later.
+pub spec fn is_strongest(rules: [Rule], best: Int, before: [Token], after: [Token]) -> Bool {
+  0 <= best < rules.size and rules[best].matches(before, after) and every other in 0..rules.size {
+    if rules[other].matches(before, after) {
+      rules[other].priority < rules[best].priority
+        or (rules[other].priority == rules[best].priority and best <= other)
+    }
+  }
+}
+
 // Returns the position of the rule that decides the gap between `before` and `after`.
 pub fn winner(rules: [Rule], before: [Token], after: [Token]) -> Size? {
   claim (result is none) == rules.all(rule => not rule.matches(before, after))
-  claim if result is some(best) { best < rules.size and rules[best].matches(before, after) }
-
-  // Every other rule that matches is weaker, or is as strong and listed later.
-  claim if result is some(best) {
-    every other in 0..rules.size {
-      if rules[other].matches(before, after) {
-        rules[other].priority < rules[best].priority
-          or (rules[other].priority == rules[best].priority and best <= other)
-      }
-    }
-  }
+  claim if result is some(best) { is_strongest(rules, best, before, after) }
 
   var leader: Size? = none
   for position, rule in rules {
