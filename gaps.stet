@@ -74,6 +74,12 @@ pub fn Gap.give_up(edit self, reason: Reason) {
   self = :given_up(rule, reason)
 }
 
+// Returns the priority of the rule that has made this gap a bond, if one has.
+pub fn Gap.bond_priority(self, rules: [Rule]) -> Int? {
+  :ruled(rule) = self else return none
+  if rules[rule].spacing.is_bond { rules[rule].priority } else { none }
+}
+
 // The plan has a gap for each token, and only names rules that there are.
 pub spec fn fits(planned: [Gap], parts: Split, rules: [Rule]) -> Bool {
   planned.size == parts.tokens.size and every at in 0..planned.size {

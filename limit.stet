@@ -1,59 +1,180 @@
-// Finds the chains of bonded words, and releases the bonds that don't fit the length limit.
+// Finds the chains of bonded words, and releases the bonds that don't fit the length limit. A chain
+// is tokens that no line could break between if every bond were kept.
 
-import ./gaps { Gap, only_gives_up }
+import ./gaps { Gap, fits, spaces_of }
 import ./release { Bond }
-import ./rules { Profile }
-import ./spaces { is_no_break }
-import ./tokens { Split, length }
+import ./rules { Profile, Rule }
+import ./spaces { cannot_break, is_all_no_break }
+import ./tokens { Split, Token, length }
 
-// Tokens that no line could break between if every bond were kept.
-type Chain {
-  bonds: List<Bond> = [],
-  gaps: List<Size> = [],  // The position in the plan of each bond.
-  word_start: Size = 0,   // The column after the latest bond.
-  column: Size = 0,
+part proofs/limit
+
+// The characters in the tokens from `first` up to `end`, and in the spaces between them.
+pub spec fn width(tokens: [Token], spaces: [[u8]], first: Int, end: Int) -> Int {
+  claim result >= 0
+
+  if not (0 <= first < end <= min(tokens.size, spaces.size)) { return 0 }
+  before = if first == end - 1 {
+    0
+  } else {
+    width(tokens, spaces, first, end - 1) + spaces[end - 1].char_count()
+  }
+
+  before + length(tokens[end - 1].text)
 }
 
-pub fn release_long_runs(edit plan: [Gap], parts: Split, profile: Profile) {
-  require plan.size == parts.tokens.size
-  claim only_gives_up(old plan, plan)
+// A text as it would be if every bond were kept. Each gap that's a bond has its priority.
+pub spec data Row { tokens: List<Token>, spaces: List<List<u8>>, bonds: List<Int?>, limit: Int }
 
-  var chain = Chain {}
-  for at, token in parts.tokens {
-    space = plan[at].space(parts.spaces[at], profile.rules)
-    if plan[at] is :ruled(rule) and profile.rules[rule].spacing.is_bond {
-      chain.add_bond(at, profile.rules[rule].priority, space.char_count())
-    } else if at > 0 and space.chars.all(c => is_no_break(c)) {
-      // The text came with these two glued, so there's no bond to release.
-      chain.advance(space.char_count())
-    } else {
-      replace(edit chain, Chain {}).release_from(edit plan, profile.limit)
+pub spec fn row_of(plan: [Gap], parts: Split, profile: Profile) -> Row {
+  opaque
+
+  claim result.tokens == parts.tokens and result.limit == profile.limit
+  claim result.spaces == spaces_of(plan, parts, profile.rules)
+  claim result.bonds.size == plan.size
+  claim every at, gap in plan { result.bonds[at] == gap.bond_priority(profile.rules) }
+
+  Row {
+    tokens: parts.tokens,
+    spaces: spaces_of(plan, parts, profile.rules),
+    bonds: plan.map(gap => gap.bond_priority(profile.rules)),
+    limit: profile.limit,
+  }
+}
+
+pub spec fn Row.is_bond(self, at: Int) -> Bool { 0 <= at < @bonds.size and @bonds[at] is not none }
+
+// No line can break at the gap.
+pub spec fn Row.holds(self, released: [Bool], at: Int) -> Bool {
+  0 <= at < min(@spaces.size, released.size) and cannot_break(@spaces[at]) and not released[at]
+}
+
+// Gap `other` would outlast the bond `at`. It's stronger, or as strong and earlier, or isn't a
+// bond.
+pub spec fn Row.outlasts(self, other: Int, at: Int) -> Bool {
+  if @bonds.get(other) is some(some(theirs)) and @bonds.get(at) is some(some(ours)) {
+    theirs > ours or (theirs == ours and other < at)
+  } else {
+    true
+  }
+}
+
+pub spec fn Row.is_too_long(self, first: Int, end: Int) -> Bool {
+  width(@tokens, @spaces, first, end) > @limit
+}
+
+// The tokens from `first` up to `end` are glued together, and at least one bond has a part in that.
+pub spec fn Row.is_bonded_run(self, released: [Bool], first: Int, end: Int) -> Bool {
+  (every at in first + 1..end { @holds(released, at) })
+    and any at in first + 1..end { @is_bond(at) }
+}
+
+// Keeping the bond `at` would make these tokens a run that's too long, with no weaker bond in it.
+pub spec fn Row.rules_out(self, released: [Bool], at: Int, first: Int, end: Int) -> Bool {
+  first < at < end and @is_too_long(first, end) and every other in first + 1..end {
+    other == at or (@holds(released, other) and @outlasts(other, at))
+  }
+}
+
+// Among the tokens from `low` up to `high`, no bonded run is too long, and only the bonds that had
+// to go are released.
+pub spec fn Row.is_settled(self, released: [Bool], low: Int, high: Int) -> Bool {
+  (every first in low..high {
+    every end in first + 1..=high {
+      not (@is_bonded_run(released, first, end) and @is_too_long(first, end))
+    }
+  })
+    and every at in low..high {
+      if released.get(at) == true {
+        @is_bond(at) and any first in low..at {
+          any end in at + 1..=high { @rules_out(released, at, first, end) }
+        }
+      }
+    }
+}
+
+// Returns whether to release each gap.
+pub fn bonds_to_release(plan: [Gap], parts: Split, profile: Profile) -> List<Bool> {
+  proved require fits(plan, parts, profile.rules)
+  spec row = row_of(plan, parts, profile)
+  claim result.size == plan.size and row.is_settled(result, 0, plan.size)
+
+  var released = List.filled(plan.size, false), first: Size = 0
+  for at in 0..plan.size {
+    invariant released.size == plan.size and first <= at and (at < plan.size or first == at)
+    invariant row.is_settled(released, 0, first)
+    invariant first == 0 or first == plan.size or not cannot_break(row.spaces[first])
+    invariant every later in first..plan.size { not released[later] }
+    invariant every gap in first + 1..min(at + 1, plan.size) { cannot_break(row.spaces[gap]) }
+
+    end = at + 1
+    if end < plan.size and is_all_no_break(plan[end].space(parts.spaces[end], profile.rules)) {
+      continue
     }
 
-    chain.advance(length(token.text))
+    spec before = released
+    release_in_chain(edit released, plan, parts, profile, first, end)
+    proof chains_settle_apart(row, before, released, first, end)
+    first = end
   }
 
-  chain.release_from(edit plan, profile.limit)
+  released
 }
 
-fn Chain.add_bond(edit self, gap: Size, priority: Int, width: Size) {
-  @column += width
-  @bonds.push(Bond { priority, start: @word_start, end: @column })
-  @gaps.push(gap)
-  @word_start = @column
-}
+fn release_in_chain(
+  edit released: [Bool],
+  plan: [Gap],
+  parts: Split,
+  profile: Profile,
+  first: Size,
+  end: Size,
+) {
+  require first < end <= plan.size and released.size == plan.size
+  proved require fits(plan, parts, profile.rules)
+  spec row = row_of(plan, parts, profile)
+  proved require every at in first..end { not released[at] }
+  proved require every at in first + 1..end { cannot_break(row.spaces[at]) }
+  claim every at in 0..released.size { first < at < end or released[at] == (old released)[at] }
+  claim row.is_settled(released, first, end)
 
-fn Chain.advance(edit self, width: Size) {
-  @column += width
-  if not @bonds.is_empty() { @bonds[@bonds.size - 1].end = @column }
-}
+  if plan[first + 1..end].all(gap => gap.bond_priority(profile.rules) is none) { return }
 
-fn Chain.release_from(self, edit plan: [Gap], limit: Size) {
-  claim only_gives_up(old plan, plan)
-
-  if @column <= limit { return }
-
-  for i, is_kept in release.choose(@bonds, limit) {
-    if not is_kept { plan[@gaps[i]].give_up(:too_long) }
+  bonds = measure_chain(plan, parts, profile, first, end)
+  if bonds[bonds.size - 1].end <= profile.limit {
+    proof short_chain_is_settled(row, released, first, end)
+    return
   }
+
+  kept = release.choose(bonds, profile.limit)
+  for i, is_kept in kept { released[first + 1 + i] = not is_kept }
+  proof choice_settles_chain(row, bonds, kept, released, first, end)
+}
+
+// Returns a Bond for each gap inside the chain.
+fn measure_chain(
+  plan: [Gap],
+  parts: Split,
+  profile: Profile,
+  first: Size,
+  end: Size,
+) -> List<Bond> {
+  require first < end <= plan.size
+  proved require fits(plan, parts, profile.rules)
+  spec row = row_of(plan, parts, profile)
+  claim measures(result, row, first, end)
+
+  var bonds = List<Bond>(), start: Size = 0, column = length(parts.tokens[first].text)
+  for at in first + 1..end {
+    invariant measures(bonds, row, first, at)
+    invariant column == width(row.tokens, row.spaces, first, at)
+    invariant start == column - length(row.tokens[at - 1].text)
+
+    next_start = column + plan[at].space(parts.spaces[at], profile.rules).char_count()
+    column = next_start + length(parts.tokens[at].text)
+    priority = plan[at].bond_priority(profile.rules)
+    bonds.push(Bond { priority: priority else 0, start, end: column, is_fixed: priority is none })
+    start = next_start
+  }
+
+  bonds
 }

@@ -56,6 +56,9 @@ internal fn decide(parts: tokens.Split, profile: Profile) -> List<gaps.Gap> {
 
   var plan = gaps.plan(parts, profile.rules)
   merging.keep_tokens_apart(edit plan, parts, profile.rules)
-  limit.release_long_runs(edit plan, parts, profile)
+  for at, is_released in limit.bonds_to_release(plan, parts, profile) {
+    if is_released { plan[at].give_up(:too_long) }
+  }
+
   plan
 }

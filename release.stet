@@ -2,7 +2,8 @@
 
 // Each bond of a chain joins the word before it to the word after it, which the next bond shares.
 // `start` and `end` are the columns where that pair would begin and end if every bond were kept.
-pub data Bond { priority: Int, start: Size, end: Size }
+// A fixed bond came with the text, so it's never released, and its priority doesn't matter.
+pub data Bond { priority: Int, start: Size, end: Size, is_fixed: Bool = false }
 
 // Bond i lies between words i and i + 1, so a chain has one more word than it has bonds.
 spec fn starts_run(kept: [Bool], word: Int) -> Bool { word == 0 or kept.get(word - 1) == false }
@@ -15,17 +16,59 @@ spec fn is_run(kept: [Bool], first: Int, last: Int) -> Bool {
     and every i in first..last { kept[i] }
 }
 
-spec fn run_length(bonds: [Bond], first: Int, last: Int) -> Int {
+pub spec fn run_length(bonds: [Bond], first: Int, last: Int) -> Int {
   if 0 <= first < last <= bonds.size { bonds[last - 1].end - bonds[first].start } else { 0 }
 }
 
-spec fn had_to_go(bonds: [Bond], kept: [Bool], limit: Int, i: Int) -> Bool {
-  any first in 0..=i {
-    any last in i + 1..=bonds.size {
-      run_length(bonds, first, last) > limit and every j in first..last {
-        j == i or (kept.get(j) == true and bonds[j].priority >= bonds[i].priority)
-      }
+pub spec fn is_in_order(bonds: [Bond]) -> Bool {
+  every b in 0..bonds.size {
+    every a in 0..b {
+      bonds[a].start <= bonds[b].start and bonds[a].end <= bonds[b].end
     }
+  }
+}
+
+// These bonds are all kept, and they aren't all fixed.
+pub spec fn is_bonded_run(bonds: [Bond], kept: [Bool], first: Int, last: Int) -> Bool {
+  0 <= first < last <= min(bonds.size, kept.size)
+    and (every i in first..last { kept[i] })
+    and any i in first..last { not bonds[i].is_fixed }
+}
+
+pub spec fn runs_fit(bonds: [Bond], kept: [Bool], limit: Int) -> Bool {
+  every first in 0..bonds.size {
+    every last in first + 1..=bonds.size {
+      if is_bonded_run(bonds, kept, first, last) { run_length(bonds, first, last) <= limit }
+    }
+  }
+}
+
+// Bond j is fixed, or is stronger than bond i, or is as strong and earlier.
+pub spec fn outlasts(bonds: [Bond], j: Int, i: Int) -> Bool {
+  require 0 <= j < bonds.size and 0 <= i < bonds.size
+
+  bonds[j].is_fixed
+    or (not bonds[i].is_fixed
+      and (bonds[j].priority > bonds[i].priority
+        or (bonds[j].priority == bonds[i].priority and j < i)))
+}
+
+pub spec fn rules_out(
+  bonds: [Bond],
+  kept: [Bool],
+  limit: Int,
+  i: Int,
+  first: Int,
+  last: Int,
+) -> Bool {
+  0 <= first <= i < last <= min(bonds.size, kept.size)
+    and run_length(bonds, first, last) > limit
+    and every j in first..last { j == i or (kept[j] and outlasts(bonds, j, i)) }
+}
+
+pub spec fn had_to_go(bonds: [Bond], kept: [Bool], limit: Int, i: Int) -> Bool {
+  bonds.get(i)?.is_fixed == false and any first in 0..=i {
+    any last in i + 1..=bonds.size { rules_out(bonds, kept, limit, i, first, last) }
   }
 }
 
@@ -36,12 +79,8 @@ spec fn had_to_go(bonds: [Bond], kept: [Bool], limit: Int, i: Int) -> Bool {
 pub fn choose(bonds: [Bond], limit: Size) -> List<Bool> {
   claim result.size == bonds.size
 
-  // No run that has a bond is too long.
-  claim every first in 0..bonds.size {
-    every last in first + 1..=bonds.size {
-      if is_run(result, first, last) { run_length(bonds, first, last) <= limit }
-    }
-  }
+  // No run that has a bond is too long, and nor is any part of one.
+  claim if is_in_order(bonds) { runs_fit(bonds, result, limit) }
 
   // Each released bond is the weakest in a run that it would have made too long.
   claim every i in 0..bonds.size { result[i] or had_to_go(bonds, result, limit, i) }
@@ -57,35 +96,83 @@ pub fn choose(bonds: [Bond], limit: Size) -> List<Bool> {
     // Every bond that's kept so far is at least as strong as those still to come.
     invariant every later in done..order.size {
       every j in 0..bonds.size {
-        if kept[j] { bonds[j].priority >= bonds[order[later]].priority }
+        if kept[j] { outlasts(bonds, j, order[later]) }
       }
     }
 
     invariant every word in 0..=bonds.size {
-      if starts_run(kept, word) {
-        is_run(kept, word, other_end[word])
-          and (word == other_end[word] or run_length(bonds, word, other_end[word]) <= limit)
-      }
+      if starts_run(kept, word) { is_run(kept, word, other_end[word]) }
     }
 
     invariant every word in 0..=bonds.size {
       if ends_run(kept, word) { is_run(kept, other_end[word], word) }
     }
 
+    invariant if is_in_order(bonds) { runs_fit(bonds, kept, limit) }
     invariant every earlier in 0..done {
       kept[order[earlier]] or had_to_go(bonds, kept, limit, order[earlier])
     }
 
     first = other_end[i]
     last = other_end[i + 1]
-    if bonds[last - 1].end - bonds[first].start <= limit {
+    prove is_run(kept, first, i) and is_run(kept, i + 1, last)
+    spec before = kept
+    if bonds[i].is_fixed or bonds[last - 1].end - bonds[first].start <= limit {
       kept[i] = true
+      proof keeping_one_more(bonds, before, kept, limit, first, i, last)
       other_end[first] = last
       other_end[last] = first
+    } else {
+      prove rules_out(bonds, kept, limit, i, first, last)
     }
   }
 
   kept
+}
+
+proof fn keeping_one_more(
+  bonds: [Bond],
+  before: [Bool],
+  after: [Bool],
+  limit: Int,
+  first: Int,
+  i: Int,
+  last: Int,
+) {
+  require before.size == bonds.size, is_run(before, first, i), is_run(before, i + 1, last)
+  require after == before.with_item_at(i, true)
+  require if bonds[i].is_fixed {
+    every j in 0..bonds.size {
+      if before[j] { bonds[j].is_fixed }
+    }
+  } else {
+    run_length(bonds, first, last) <= limit
+  }
+
+  claim if is_in_order(bonds) and runs_fit(bonds, before, limit) { runs_fit(bonds, after, limit) }
+  claim every j in 0..bonds.size {
+    if had_to_go(bonds, before, limit, j) { had_to_go(bonds, after, limit, j) }
+  }
+
+  prove every a in 0..bonds.size {
+    every b in a + 1..=bonds.size {
+      if is_bonded_run(bonds, after, a, b) {
+        if a <= i < b {
+          first <= a and b <= last and not bonds[i].is_fixed
+        } else {
+          is_bonded_run(bonds, before, a, b)
+        }
+      }
+    }
+  }
+
+  prove every j in 0..bonds.size {
+    every a in 0..=j {
+      every b in j + 1..=bonds.size {
+        if rules_out(bonds, before, limit, j, a, b) { rules_out(bonds, after, limit, j, a, b) }
+      }
+    }
+  }
 }
 
 // Of equal bonds the earlier comes first, so a run fills up from its start, as a line does.
@@ -95,11 +182,18 @@ fn strongest_first(bonds: [Bond]) -> List<Int> {
   claim every i in 0..bonds.size { result.has(i) }
   claim every a in 0..result.size {
     every b in a + 1..result.size {
-      result[a] != result[b] and bonds[result[a]].priority >= bonds[result[b]].priority
+      result[a] != result[b] and outlasts(bonds, result[a], result[b])
     }
   }
 
   var order = List.filled_by(bonds.size, i => i)
-  order.sort_with((a, b) => bonds[a].priority > bonds[b].priority)
+  order.sort_with((a, b) => {
+    if bonds[a].is_fixed != bonds[b].is_fixed {
+      bonds[a].is_fixed
+    } else {
+      bonds[a].priority > bonds[b].priority
+    }
+  })
+
   order
 }

@@ -26,6 +26,13 @@ test "equal bonds fill each run from its start" {
   expect choose(chain([1, 1, 1, 1, 1], [0, 0, 0, 0]), 5) == [true, true, false, true]
 }
 
+test "a fixed bond is never released, and counts against the others" {
+  var bonds = chain([2, 2, 2], [9, 0])
+  bonds[1].is_fixed = true
+  expect choose(bonds, 8) == [true, true]
+  expect choose(bonds, each(0, 7)) == [false, true]
+}
+
 test "priorities can be any number" {
   expect choose(chain([1, 1, 1], [Int.min_value(), Int.max_value()]), 3) == [false, true]
 }

@@ -6,7 +6,7 @@ pub fn is_space(c: Char) -> Bool {
 }
 
 // A space that a line can't break at.
-pub fn is_no_break(c: Char) -> Bool { c is '\u{a0}' | '\u{2007}' | '\u{202f}' }
+fn is_no_break(c: Char) -> Bool { c is '\u{a0}' | '\u{2007}' | '\u{202f}' }
 
 // A tab or a line break. These lay the text out, so a gap that has one is never changed.
 fn is_layout(c: Char) -> Bool { c is '\t'..='\r' | '\u{85}' | '\u{2028}' | '\u{2029}' }
@@ -15,6 +15,23 @@ pub fn is_all_spaces(gap: Str) -> Bool {
   claim result == without_spaces(gap).is_empty()
 
   gap.char_list().all(c => is_space(c))
+}
+
+// No line can break in this gap, which may be empty.
+pub spec fn cannot_break(gap: [u8]) -> Bool {
+  utf8_chars(gap).all(code => code is 0xa0 | 0x2007 | 0x202f)
+}
+
+pub fn is_all_no_break(gap: Str) -> Bool {
+  claim result == cannot_break(gap)
+
+  for c in gap.chars {
+    invariant cannot_break(gap) == cannot_break(_rest)
+
+    if not is_no_break(c) { return false }
+  }
+
+  true
 }
 
 pub fn is_blank(c: Char) -> Bool { is_space(c) or is_layout(c) }

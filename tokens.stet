@@ -84,6 +84,9 @@ pub fn texts(text: Str) -> List<Text> { split(text).tokens.map(token => copy tok
 
 // Counts characters as a reader would: a letter with its accents is one, and a soft hyphen is none.
 pub fn length(text: Str) -> Size {
+  claim never panics
+  claim terminates
+
   if text.is_ascii() { return text.size }
 
   var count: Size = 0

@@ -1,0 +1,142 @@
+part of limit
+
+// `bonds` has the gaps of the chain from `first` up to `end`.
+spec fn measures(bonds: [Bond], row: Row, first: Int, end: Int) -> Bool {
+  0 <= first < end <= min(row.tokens.size, min(row.spaces.size, row.bonds.size))
+    and bonds.size == end - first - 1
+    and every i, bond in bonds {
+      bond.is_fixed == not row.is_bond(first + 1 + i)
+        and (bond.is_fixed or row.bonds[first + 1 + i] == some(bond.priority))
+        and bond.start
+          == width(row.tokens, row.spaces, first, first + i + 1)
+            - length(row.tokens[first + i].text)
+        and bond.end == width(row.tokens, row.spaces, first, first + i + 2)
+    }
+}
+
+proof fn widths_add_up(tokens: [Token], spaces: [[u8]], low: Int, first: Int, end: Int) {
+  require 0 <= low <= first < end <= min(tokens.size, spaces.size)
+  decreases end
+  claim width(tokens, spaces, low, end)
+    == width(tokens, spaces, low, first + 1)
+      - length(tokens[first].text)
+      + width(tokens, spaces, first, end)
+  claim length(tokens[first].text)
+    <= width(tokens, spaces, low, first + 1)
+    <= width(tokens, spaces, low, end)
+
+  if end > first + 1 { widths_add_up(tokens, spaces, low, first, end - 1) }
+}
+
+proof fn short_chain_is_settled(row: Row, released: [Bool], low: Int, high: Int) {
+  require 0 <= low < high <= min(released.size, min(row.tokens.size, row.spaces.size))
+  require not row.is_too_long(low, high), every at in low..high { not released[at] }
+  claim row.is_settled(released, low, high)
+
+  prove every first in low..high {
+    every end in first + 1..=high { not row.is_too_long(first, end) }
+  } by {
+    widths_add_up(row.tokens, row.spaces, low, first, end)
+    widths_add_up(row.tokens, row.spaces, low, end - 1, high)
+  }
+}
+
+proof fn run_is_measured(row: Row, bonds: [Bond], low: Int, high: Int, first: Int, last: Int) {
+  require measures(bonds, row, low, high), 0 <= first < last <= bonds.size
+  claim release.run_length(bonds, first, last)
+    == width(row.tokens, row.spaces, low + first, low + last + 1)
+
+  widths_add_up(row.tokens, row.spaces, low, low + first, low + last + 1)
+}
+
+proof fn choice_settles_chain(
+  row: Row,
+  bonds: [Bond],
+  kept: [Bool],
+  released: [Bool],
+  low: Int,
+  high: Int,
+) {
+  require measures(bonds, row, low, high), high <= released.size, not released[low]
+  require every at in low + 1..high { cannot_break(row.spaces[at]) }
+  require kept.size == bonds.size,
+    every at in low + 1..high { released[at] == not kept[at - low - 1] }
+  require if release.is_in_order(bonds) { release.runs_fit(bonds, kept, row.limit) }
+  require every i in 0..bonds.size { kept[i] or release.had_to_go(bonds, kept, row.limit, i) }
+  claim row.is_settled(released, low, high)
+
+  prove every b in 0..bonds.size {
+    every a in 0..b {
+      bonds[a].start <= bonds[b].start and bonds[a].end <= bonds[b].end
+    }
+  } by {
+    widths_add_up(row.tokens, row.spaces, low, low + a, low + b)
+    widths_add_up(row.tokens, row.spaces, low, low + a + 1, low + b + 2)
+  }
+
+  prove every first in low..high {
+    every end in first + 1..=high {
+      if row.is_bonded_run(released, first, end) { not row.is_too_long(first, end) }
+    }
+  } by {
+    run_is_measured(row, bonds, low, high, first - low, end - low - 1)
+    prove every i in first - low..end - low - 1 { kept[i] } by {
+      prove row.holds(released, low + 1 + i)
+    }
+
+    prove every at in first + 1..end { row.is_bond(at) == not bonds[at - low - 1].is_fixed }
+    prove release.is_bonded_run(bonds, kept, first - low, end - low - 1)
+  }
+
+  prove every at in low + 1..high {
+    if released[at] {
+      row.is_bond(at) and any first in low..at {
+        any end in at + 1..=high { row.rules_out(released, at, first, end) }
+      }
+    }
+  } by {
+    i = at - low - 1
+    prove release.had_to_go(bonds, kept, row.limit, i)
+    prove every first in 0..=i {
+      every last in i + 1..=bonds.size {
+        if release.rules_out(bonds, kept, row.limit, i, first, last) {
+          row.rules_out(released, at, low + first, low + last + 1)
+        }
+      }
+    } by {
+      run_is_measured(row, bonds, low, high, first, last)
+      prove every other in low + first + 1..low + last + 1 {
+        other == at or (row.holds(released, other) and row.outlasts(other, at))
+      } by {
+        prove other == at or (kept[other - low - 1] and release.outlasts(bonds, other - low - 1, i))
+      }
+    }
+  }
+}
+
+// No run crosses from one chain to the next, so settling one leaves those before it settled.
+proof fn chains_settle_apart(row: Row, before: [Bool], after: [Bool], middle: Int, high: Int) {
+  require 0 <= middle < high <= min(after.size, row.spaces.size), before.size == after.size
+  require middle == 0 or not cannot_break(row.spaces[middle])
+  require every at in 0..middle { after[at] == before[at] }
+  require row.is_settled(before, 0, middle), row.is_settled(after, middle, high)
+  claim row.is_settled(after, 0, high)
+
+  prove every at in 0..middle { row.holds(after, at) == row.holds(before, at) }
+  prove every first in 0..middle {
+    every end in first + 1..=high {
+      if row.is_bonded_run(after, first, end) { not row.is_too_long(first, end) }
+    }
+  } by {
+    prove not row.holds(after, middle)
+    prove end <= middle and row.is_bonded_run(before, first, end)
+  }
+
+  prove every at in 0..middle {
+    every first in 0..at {
+      every end in at + 1..=middle {
+        if row.rules_out(before, at, first, end) { row.rules_out(after, at, first, end) }
+      }
+    }
+  }
+}
