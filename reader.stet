@@ -77,6 +77,9 @@ pub fn Reader.can_end(self) -> Bool { @is_whole and not @needs_slash and @amount
 
 // Reads one more character, or returns none if the token can't have it.
 pub fn Reader.after(self, c: Char) -> Reader? {
+  // Any character is a token by itself, so reading always gets further.
+  claim if self == Reader.new() { result is some(next) and next.can_end() }
+
   match @stage {
     :nothing => first(c)
     :compound => @after_compound(c)

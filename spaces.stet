@@ -34,7 +34,50 @@ pub fn is_all_no_break(gap: Str) -> Bool {
   true
 }
 
-pub fn is_blank(c: Char) -> Bool { is_space(c) or is_layout(c) }
+fn is_blank(c: Char) -> Bool { is_space(c) or is_layout(c) }
+
+spec fn is_blank_code(code: Int) -> Bool {
+  code is 0x20 | 0xa0 | 0x2000..=0x200a | 0x202f | 0x205f | 0x3000 | 0x9..=0xd | 0x85 | 0x2028
+    | 0x2029
+}
+
+// Every character of `text` is a space, a tab or a line break, or if not `blank`, none is.
+pub spec fn is_all(text: [u8], blank: Bool) -> Bool {
+  is_utf8(text) and utf8_chars(text).all(code => is_blank_code(code) == blank)
+}
+
+// `text` is empty, or begins with the other sort of character.
+pub spec fn stops(text: [u8], blank: Bool) -> Bool {
+  text.is_empty() or (utf8_chars(text).first() is some(code) and is_blank_code(code) != blank)
+}
+
+// Splits `text` after the blanks that it begins with, or if not `blank`, before its first blank.
+pub inline fn split_while(text: Str, blank: Bool) -> (Str, Str) {
+  claim result.0.bytes + result.1.bytes == text.bytes
+  claim is_all(result.0, blank) and stops(result.1, blank)
+
+  var size: Size = 0
+  for c in text.chars {
+    invariant size <= text.size
+      and text.bytes[size..] == _rest
+      and is_all(text.bytes[..size], blank)
+
+    if is_blank(c) != blank { break }
+    proof utf8_push(text.bytes[..size], Int(c))
+    prove text.bytes[..size + c.utf8_size()] == text.bytes[..size] + utf8_of(Int(c))
+    size += c.utf8_size()
+  }
+
+  (text[..size], text[size..])
+}
+
+pub proof fn is_all_join(a: [u8], b: [u8], blank: Bool) {
+  require is_utf8(a), is_utf8(b)
+  claim is_all(a + b, blank) == (is_all(a, blank) and is_all(b, blank))
+
+  utf8_join(a, b)
+  utf8_chars_join(a, b)
+}
 
 // The code points of `text` apart from its spaces. Tabs and line breaks are among them.
 pub spec fn without_spaces(text: [u8]) -> [Int] {

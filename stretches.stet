@@ -6,6 +6,7 @@ import ./tokens { Token }
 // The tokens from `first` up to `end`, with no spaces.
 pub spec fn run_together(tokens: [Token], first: Int, end: Int) -> [u8] {
   decreases end - first
+  claim is_utf8(result)
 
   if not (0 <= first < end <= tokens.size) { return [] }
   tokens[first].text.bytes + run_together(tokens, first + 1, end)

@@ -88,6 +88,33 @@ test "a space between two tokens leaves every token as it was" (picks: Picks) {
   }
 }
 
+// One of each sort of code point that Unicode's rules for the end of a character tell apart.
+const grapheme_parts =
+  "a\r\n\u{ad}\u{301}\u{200d}🇫\u{600}\u{903}\u{1100}\u{1161}\u{11a8}가각👩क\u{94d}"
+
+fn cut_keeps_first_grapheme(text: Str) -> Bool {
+  size = unicode.first_graphemes(text, 1).size
+  every end in 0..=text.size {
+    not text.is_boundary(end) or unicode.first_graphemes(text[..end], 1).size == min(end, size)
+  }
+}
+
+// This is `graphemes_ignore_what_follows`, which the proofs take on trust.
+test "where a character ends doesn't depend on what follows it" (picks: [u8; 12], noise: Text) {
+  parts = grapheme_parts.char_list()
+  expect cut_keeps_first_grapheme(picks.map(pick => "{parts[Int(pick) % parts.size]}").join(""))
+  expect cut_keeps_first_grapheme(noise)
+}
+
+test "nor does it in any text of four such code points" {
+  var all: List<Text> = [""]
+  for _ in 0..4 {
+    all = all.flat_map(text => grapheme_parts.char_list().map(c => "{text}{c}"))
+  }
+
+  expect all.filter(text => not cut_keeps_first_grapheme(text)) == []
+}
+
 test length {
   "kg"           => 2
   "e\u{301}té"   => 3
