@@ -61,14 +61,6 @@ fn plan_gap(parts: Split, at: Size, rules: [Rule]) -> Gap {
   :ruled(position)
 }
 
-// After the plan is made, a gap can be given up, but it can't go to another rule.
-pub spec fn only_gives_up(before: [Gap], after: [Gap]) -> Bool {
-  before.size == after.size and every at in 0..before.size {
-    after[at] == before[at]
-      or (before[at] is :ruled(rule) and after[at] is :given_up(same, _) and same == rule)
-  }
-}
-
 pub fn Gap.give_up(edit self, reason: Reason) {
   :ruled(rule) = self else panic("only what a rule asked for can be given up")
   self = :given_up(rule, reason)
