@@ -35,13 +35,18 @@ pub spec fn Gap.follows_rules(self, parts: Split, at: Int, rules: [Rule]) -> Boo
   }
 }
 
+// Each gap is with the rule that wins it, and nothing has been given up.
+pub spec fn is_asked(planned: [Gap], parts: Split, rules: [Rule]) -> Bool {
+  planned.size == parts.tokens.size and every at, gap in planned {
+    gap is not :given_up(_, _) and gap.follows_rules(parts, at, rules)
+  }
+}
+
 // Gives each gap to the rule that wins it.
 pub fn plan(parts: Split, rules: [Rule]) -> List<Gap> {
   claim changes_only_spaces(result, parts.spaces)
   claim fits(result, parts, rules)
-  claim every at, gap in result {
-    gap is not :given_up(_, _) and gap.follows_rules(parts, at, rules)
-  }
+  claim is_asked(result, parts, rules)
 
   List.filled_by(parts.tokens.size, at => plan_gap(parts, at, rules))
 }

@@ -93,8 +93,39 @@ pub spec fn Row.is_settled(self, released: [Bool], low: Int, high: Int) -> Bool 
     }
 }
 
+pub spec fn too_long_gaps(plan: [Gap]) -> [Bool] {
+  opaque
+
+  claim result.size == plan.size
+  claim every at, gap in plan { result[at] == (gap is :given_up(_, :too_long)) }
+
+  plan.map(gap => gap is :given_up(_, :too_long))
+}
+
+// `after` is `before`, but has released the bonds that don't fit.
+pub spec fn keeps_limit(before: [Gap], after: [Gap], parts: Split, profile: Profile) -> Bool {
+  before.size == after.size
+    and row_of(before, parts, profile).is_settled(too_long_gaps(after), 0, after.size)
+    and every at, gap in before {
+      after[at] == gap or (gap is :ruled(rule) and after[at] == :given_up(rule, :too_long))
+    }
+}
+
+pub fn release_long_runs(edit plan: [Gap], parts: Split, profile: Profile) {
+  proved require fits(plan, parts, profile.rules)
+  proved require every gap in plan { gap is not :given_up(_, :too_long) }
+  claim keeps_limit(old plan, plan, parts, profile)
+
+  released = bonds_to_release(plan, parts, profile)
+  for at, is_released in released {
+    if is_released { plan[at].give_up(:too_long) }
+  }
+
+  prove too_long_gaps(plan) == released
+}
+
 // Returns whether to release each gap.
-pub fn bonds_to_release(plan: [Gap], parts: Split, profile: Profile) -> List<Bool> {
+fn bonds_to_release(plan: [Gap], parts: Split, profile: Profile) -> List<Bool> {
   proved require fits(plan, parts, profile.rules)
   spec row = row_of(plan, parts, profile)
   claim result.size == plan.size and row.is_settled(result, 0, plan.size)

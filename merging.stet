@@ -6,7 +6,7 @@
 
 import ./gaps { Gap, fits, spaces_of }
 import ./rules { Rule }
-import ./stretches { joined, run_together, stretch_end, stretch_start, touching }
+import ./stretches { all_touch, joined, run_together, stretch_end, stretch_start, touching }
 import ./tokens { Split, Token, token_end, token_size }
 
 part proofs/merging

@@ -2,11 +2,10 @@
 
 pub module
 
+import ./decision { decide }
 import ./gaps
-import ./limit
-import ./merging
 import ./patterns
-import ./promises
+import ./promises { Outcome }
 import ./report
 import ./rules
 import ./spaces { without_spaces, without_spaces_join }
@@ -34,7 +33,10 @@ pub fn respace(text: Str, profile: Profile) -> Respaced {
   spec spaces = gaps.spaces_of(decide(old_parts, profile), old_parts, profile.rules)
   claim result.text
     == written(old_parts.tokens, spaces, 0, spaces.size) + old_parts.trailing_space.bytes
-  claim promises.follows_priority(old_parts, spaces, result.given_up, profile.rules)
+  spec outcome = Outcome { parts: old_parts, profile, spaces, given_up: result.given_up }
+  claim outcome.follows_priority()
+  claim outcome.runs_fit()
+  claim outcome.had_to_give_up()
 
   parts = tokens.split(text)
   plan = decide(parts, profile)
@@ -45,20 +47,14 @@ pub fn respace(text: Str, profile: Profile) -> Respaced {
     parts.trailing_space,
   )
   respaced = report.report(parts, plan, profile.rules)
-  proof promises.priority_is_followed(parts, plan, respaced.given_up, profile.rules)
+  proof promises.promises_are_kept(
+    Outcome {
+      parts,
+      profile,
+      spaces: gaps.spaces_of(plan, parts, profile.rules),
+      given_up: respaced.given_up,
+    },
+    plan,
+  )
   respaced
-}
-
-internal fn decide(parts: tokens.Split, profile: Profile) -> List<gaps.Gap> {
-  claim gaps.fits(result, parts, profile.rules)
-  claim gaps.changes_only_spaces(result, parts.spaces)
-  claim every at, gap in result { gap.follows_rules(parts, at, profile.rules) }
-
-  var plan = gaps.plan(parts, profile.rules)
-  merging.keep_tokens_apart(edit plan, parts, profile.rules)
-  for at, is_released in limit.bonds_to_release(plan, parts, profile) {
-    if is_released { plan[at].give_up(:too_long) }
-  }
-
-  plan
 }

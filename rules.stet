@@ -27,6 +27,9 @@ pub data Profile {
 }
 
 internal fn Rule.matches(self, before: [Token], after: [Token]) -> Bool {
+  claim never panics
+  claim terminates
+
   @left.matches(:left, before) and @right.matches(:right, after)
 }
 
@@ -34,6 +37,8 @@ internal fn Rule.adds_space(self) -> Bool { @inserts and @spacing != :absent }
 
 // Rule `best` matches, and every other that does is weaker, or is as strong and listed later.
 pub spec fn is_strongest(rules: [Rule], best: Int, before: [Token], after: [Token]) -> Bool {
+  opaque
+
   0 <= best < rules.size and rules[best].matches(before, after) and every other in 0..rules.size {
     if rules[other].matches(before, after) {
       rules[other].priority < rules[best].priority

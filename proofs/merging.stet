@@ -43,3 +43,26 @@ proof fn runs_join(tokens: [Token], first: Int, middle: Int, end: Int) {
 
   if first < middle { runs_join(tokens, first + 1, middle, end) }
 }
+
+pub proof fn only_merges_are_parted(tokens: [Token], touched: [Bool], touches: [Bool], at: Int) {
+  require 0 <= at < touches.size, touches[at], not settled(tokens, touched, touches)[at]
+  decreases touches.count(touch => touch)
+  claim any first in 0..at {
+    any end in at + 1..=touches.size {
+      all_touch(touches, first, end) and would_merge(tokens, first, at, end)
+    }
+  }
+
+  next = after_round(tokens, touched, touches)
+  if next[at] {
+    fewer_touch(touches, next, touches.size)
+    only_merges_are_parted(tokens, touched, next, at)
+    prove every first in 0..at {
+      every end in at + 1..=touches.size {
+        if all_touch(next, first, end) { all_touch(touches, first, end) }
+      }
+    }
+  } else {
+    prove all_touch(touches, stretch_start(touches, at), stretch_end(touches, at))
+  }
+}
