@@ -7,7 +7,10 @@
 import ./gaps { Gap, fits, spaces_of }
 import ./rules { Rule }
 import ./stretches { all_touch, joined, run_together, stretch_end, stretch_start, touching }
-import ./tokens { Split, Token, token_end, token_size }
+import ./tokens {
+  Split, Token, graphemes_ignore_what_follows, is_first_token, stay_apart, token_end,
+  token_ignores_what_follows, token_size,
+}
 
 part proofs/merging
 

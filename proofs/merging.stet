@@ -35,7 +35,7 @@ proof fn fewer_touch(before: [Bool], after: [Bool], end: Int) {
   if end > 0 { fewer_touch(before, after, end - 1) }
 }
 
-proof fn runs_join(tokens: [Token], first: Int, middle: Int, end: Int) {
+pub proof fn runs_join(tokens: [Token], first: Int, middle: Int, end: Int) {
   require 0 <= first <= middle <= end <= tokens.size
   decreases middle - first
   claim run_together(tokens, first, end)
@@ -64,5 +64,81 @@ pub proof fn only_merges_are_parted(tokens: [Token], touched: [Bool], touches: [
     }
   } else {
     prove all_touch(touches, stretch_start(touches, at), stretch_end(touches, at))
+  }
+}
+
+// If reading a stretch again ends a token at each space that was removed, it gives the same tokens.
+proof fn stretch_stays_apart(tokens: [Token], touched: [Bool], first: Int, end: Int) {
+  require graphemes_ignore_what_follows(), stay_apart(tokens, touched)
+  require 0 <= first < end <= tokens.size == touched.size
+  require every token in tokens { not token.text.is_empty() }
+  require every at in first + 1..end { touched[at] or not would_merge(tokens, first, at, end) }
+  decreases end - first
+  claim every at in first..end { is_first_token(tokens, at, end) }
+
+  removed = stretch_end(touched, first)
+  if removed < end {
+    runs_join(tokens, first, removed, end)
+    prove is_first_token(tokens, first, removed)
+    prove not would_merge(tokens, first, removed, end)
+    token_ignores_what_follows(
+      run_together(tokens, first, removed),
+      run_together(tokens, removed, end),
+    )
+  } else {
+    prove all_touch(touched, first, end)
+  }
+
+  prove is_first_token(tokens, first, end)
+  if first + 1 < end {
+    prove run_together(tokens, first, end)[tokens[first].text.size..]
+      == run_together(tokens, first + 1, end)
+    prove every at in first + 2..end {
+      touched[at] or not would_merge(tokens, first + 1, at, end)
+    } by {
+      prove touched[at] or not would_merge(tokens, first, at, end)
+      prove run_together(tokens, first, at).size
+        == tokens[first].text.size + run_together(tokens, first + 1, at).size
+    }
+
+    stretch_stays_apart(tokens, touched, first + 1, end)
+  }
+}
+
+proof fn run_stays_apart(tokens: [Token], touched: [Bool], touches: [Bool], first: Int, end: Int) {
+  require graphemes_ignore_what_follows(), stay_apart(tokens, touched)
+  require tokens.size == touched.size == touches.size,
+    every token in tokens { not token.text.is_empty() }
+  require after_round(tokens, touched, touches) == touches, all_touch(touches, first, end)
+  claim is_first_token(tokens, first, end)
+
+  low = stretch_start(touches, first)
+  high = stretch_end(touches, first)
+  prove every at in low + 1..high { touched[at] or not would_merge(tokens, low, at, high) } by {
+    prove stretch_start(touches, at) == low and stretch_end(touches, at) == high
+    prove still_touches(tokens, touched, touches, at)
+  }
+
+  stretch_stays_apart(tokens, touched, low, high)
+  prove is_first_token(tokens, first, high)
+  runs_join(tokens, first, end, high)
+  token_ignores_what_follows(run_together(tokens, first, end), run_together(tokens, end, high))
+}
+
+// The harm that this module is there to stop: no removal that's allowed changes any token.
+pub proof fn settled_stay_apart(tokens: [Token], touched: [Bool], touches: [Bool]) {
+  require graphemes_ignore_what_follows(), stay_apart(tokens, touched)
+  require tokens.size == touched.size == touches.size,
+    every token in tokens { not token.text.is_empty() }
+
+  allowed = settled(tokens, touched, touches)
+  claim stay_apart(tokens, allowed)
+
+  prove every first in 0..tokens.size {
+    every end in first + 1..=tokens.size {
+      if all_touch(allowed, first, end) { is_first_token(tokens, first, end) }
+    }
+  } by {
+    run_stays_apart(tokens, touched, allowed, first, end)
   }
 }
