@@ -38,6 +38,9 @@ pub fn respace(text: Str, profile: Profile) -> Respaced {
   claim outcome.runs_fit()
   claim outcome.had_to_give_up()
 
+  // This is for proved.stet.
+  claim report.is_list_of(result.given_up, old_parts, decide(old_parts, profile), profile.rules)
+
   parts = tokens.split(text)
   plan = decide(parts, profile)
   proof gaps.keeps_other_characters(plan, parts, profile.rules, plan.size)

@@ -140,3 +140,75 @@ proof fn chains_settle_apart(row: Row, before: [Bool], after: [Bool], middle: In
     }
   }
 }
+
+// A choice is still right if some of the bonds that it kept are glued instead.
+pub proof fn still_settled(before: Row, after: Row, released: [Bool]) {
+  require after.tokens == before.tokens, after.spaces == before.spaces, after.limit == before.limit
+  require after.bonds.size == before.bonds.size == released.size,
+    before.is_settled(released, 0, released.size)
+  require every at in 0..released.size {
+    after.bonds[at] == before.bonds[at] or (after.bonds[at] is none and not released[at])
+  }
+
+  claim after.is_settled(released, 0, released.size)
+
+  prove every first in 0..released.size {
+    every end in first + 1..=released.size {
+      if after.is_bonded_run(released, first, end) { before.is_bonded_run(released, first, end) }
+    }
+  }
+
+  prove every at in 0..released.size {
+    every first in 0..at {
+      every end in at + 1..=released.size {
+        if released[at] and before.rules_out(released, at, first, end) {
+          after.rules_out(released, at, first, end)
+        }
+      }
+    }
+  }
+}
+
+// Two right choices agree on each bond, because they agree on all those that outlast it.
+pub proof fn one_way_to_settle(row: Row, a: [Bool], b: [Bool], at: Int) {
+  require 0 <= at < a.size, a.size == b.size == row.bonds.size == row.spaces.size
+  require row.is_settled(a, 0, a.size), row.is_settled(b, 0, b.size)
+  require every gap, bond in row.bonds {
+    if bond is some(priority) {
+      priority <= Int.max_value() and cannot_break(row.spaces[gap])
+    }
+  }
+
+  decreases (Int.max_value() - (row.bonds[at] else 0), at)
+  claim a[at] == b[at]
+
+  if row.is_bond(at) {
+    prove every other in 0..a.size {
+      if row.outlasts(other, at) { a[other] == b[other] }
+    } by {
+      if row.is_bond(other) { one_way_to_settle(row, a, b, other) }
+    }
+
+    must_release_too(row, a, b, at)
+    must_release_too(row, b, a, at)
+  }
+}
+
+proof fn must_release_too(row: Row, a: [Bool], b: [Bool], at: Int) {
+  require 0 <= at < a.size,
+    a.size == b.size == row.spaces.size,
+    row.is_bond(at),
+    cannot_break(row.spaces[at])
+  require row.is_settled(a, 0, a.size), row.is_settled(b, 0, b.size)
+  require every other in 0..a.size {
+    if row.outlasts(other, at) { a[other] == b[other] }
+  }
+
+  claim if a[at] { b[at] }
+
+  prove every first in 0..at {
+    every end in at + 1..=a.size {
+      if row.rules_out(a, at, first, end) and not b[at] { row.is_bonded_run(b, first, end) }
+    }
+  }
+}

@@ -142,3 +142,31 @@ pub proof fn settled_stay_apart(tokens: [Token], touched: [Bool], touches: [Bool
     run_stays_apart(tokens, touched, allowed, first, end)
   }
 }
+
+// It makes no difference whether a gap that ends up touching had a space to begin with.
+pub proof fn same_removals(
+  tokens: [Token],
+  touched: [Bool],
+  more_touched: [Bool],
+  touches: [Bool],
+) {
+  require touched.size == more_touched.size == touches.size
+  require every at in 0..touches.size {
+    if touches[at] and touched[at] { more_touched[at] }
+  }
+
+  require every at in 0..touches.size {
+    if more_touched[at] { settled(tokens, touched, touches)[at] }
+  }
+
+  decreases touches.count(touch => touch)
+  claim settled(tokens, more_touched, touches) == settled(tokens, touched, touches)
+
+  next = after_round(tokens, touched, touches)
+  prove settled(tokens, touched, next) == settled(tokens, touched, touches)
+  prove after_round(tokens, more_touched, touches) == next
+  if next != touches {
+    fewer_touch(touches, next, touches.size)
+    same_removals(tokens, touched, more_touched, next)
+  }
+}
