@@ -63,6 +63,7 @@ test "a clock time or an address is one token, without the punctuation around it
 test "what a reader sees as one character is never cut" {
   expect cut("e\u{301}!🇫🇷👩\u{200d}🔬") == "e\u{301} ! 🇫🇷 👩\u{200d}🔬"
   expect cut("hy\u{ad}phen") == "hy\u{ad}phen"
+  expect cut("\u{600}12") == "\u{600}12"
 }
 
 test "each token has its kind" {
@@ -116,6 +117,7 @@ test "nor does it in any text of four such code points" {
 }
 
 test length {
+  "\u{600}12"    => 2
   "kg"           => 2
   "e\u{301}té"   => 3
   "hy\u{ad}phen" => 6
