@@ -33,6 +33,7 @@ pub spec fn is_decided(plan: [Gap], parts: Split, profile: Profile) -> Bool {
 pub fn decide(parts: Split, profile: Profile) -> List<Gap> {
   claim is_decided(result, parts, profile)
   claim changes_only_spaces(result, parts.spaces)
+  claim result.is_empty() or result[0] is :unchanged
 
   var plan = gaps.plan(parts, profile.rules)
   spec asked = plan

@@ -47,6 +47,7 @@ pub fn plan(parts: Split, rules: [Rule]) -> List<Gap> {
   claim changes_only_spaces(result, parts.spaces)
   claim fits(result, parts, rules)
   claim is_asked(result, parts, rules)
+  claim result.is_empty() or result[0] is :unchanged  // No rule matches before the first token.
 
   List.filled_by(parts.tokens.size, at => plan_gap(parts, at, rules))
 }
@@ -54,6 +55,7 @@ pub fn plan(parts: Split, rules: [Rule]) -> List<Gap> {
 fn plan_gap(parts: Split, at: Size, rules: [Rule]) -> Gap {
   require at < parts.tokens.size
   claim result is not :given_up(_, _) and result.follows_rules(parts, at, rules)
+  claim at > 0 or result is :unchanged
 
   space = parts.spaces[at]
   if not is_all_spaces(space) { return :unchanged }

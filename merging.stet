@@ -86,10 +86,13 @@ pub fn keep_tokens_apart(edit plan: [Gap], parts: Split, rules: [Rule]) {
   var touches = copy asked
   spec touched = touching(parts.spaces)
   loop {
+    decreases touches.count(touch => touch)
     invariant touches.size == asked.size
     invariant settled(parts.tokens, touched, touches) == settled(parts.tokens, touched, asked)
 
+    spec before = touches
     if not put_spaces_back(edit touches, parts) { break }
+    proof fewer_touch(before, touches, touches.size)
   }
 
   prove touches == settled(parts.tokens, touched, asked)
@@ -145,7 +148,7 @@ fn put_back_in_stretch(edit touches: [Bool], parts: Split, first: Size, end: Siz
   var changed = false, offset: Size = 0, read_to: Size = 0
   for at in first + 1..end {
     invariant offset == run_together(parts.tokens, first, at - 1).size
-    invariant is_next_cut(solid, offset, read_to)
+    invariant is_next_cut(solid, offset, read_to) and solid.is_boundary(read_to)
     invariant every gap in 0..touches.size {
       touches[gap]
         == ((old touches)[gap] and not (first < gap < at and must_part(parts, first, gap, end)))
@@ -174,12 +177,12 @@ spec fn must_part(parts: Split, first: Int, at: Int, end: Int) -> Bool {
 
 // Reads on from `cut`, where a token begins, and returns the first such place from `offset` on.
 fn next_cut(solid: Str, offset: Size, cut: Size) -> Size {
-  proved require offset <= solid.size and has_read_to(solid, offset, cut)
-  claim is_next_cut(solid, offset, result)
+  proved require offset <= solid.size and has_read_to(solid, offset, cut) and solid.is_boundary(cut)
+  claim is_next_cut(solid, offset, result) and solid.is_boundary(result)
 
   var read_to = cut
   while read_to < offset {
-    invariant has_read_to(solid, offset, read_to)
+    invariant has_read_to(solid, offset, read_to) and solid.is_boundary(read_to)
 
     size = token_size(solid[read_to..])
     proof reading_on(solid, offset, read_to)

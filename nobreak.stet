@@ -4,8 +4,10 @@ pub module
 
 import ./decision { decide }
 import ./gaps
+import ./limit
 import ./patterns
 import ./promises { Outcome }
+import ./reader
 import ./report
 import ./rules
 import ./spaces { without_spaces, without_spaces_join }
@@ -26,6 +28,10 @@ pub fn one_of(list: Str) -> Pattern { :listed(patterns.Phrases.new(list)) }
 
 // Gives each gap in `text` the spacing that `profile` asks for, as far as its limit allows.
 pub fn respace(text: Str, profile: Profile) -> Respaced {
+  // These two count brackets and characters, in numbers that no text could overflow.
+  claim never panics except [reader.Reader.after_compound, limit.measure_chain]
+  claim terminates
+
   claim without_spaces(result.text) == without_spaces(text)
 
   // The new text is the old one's tokens, each after its new space. The rest is about those spaces.

@@ -60,7 +60,7 @@ pub spec fn is_list_of(given_up: [GivenUp], parts: Split, plan: [Gap], rules: [R
 }
 
 pub fn report(parts: Split, plan: [Gap], rules: [Rule]) -> Respaced {
-  proved require fits(plan, parts, rules)
+  proved require fits(plan, parts, rules) and plan.first() is not some(:given_up(_, _))
   spec spaces = spaces_of(plan, parts, rules)
   claim result.text == written(parts.tokens, spaces, 0, plan.size) + parts.trailing_space.bytes
   claim is_list_of(result.given_up, parts, plan, rules)

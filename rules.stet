@@ -29,6 +29,7 @@ pub data Profile {
 internal fn Rule.matches(self, before: [Token], after: [Token]) -> Bool {
   claim never panics
   claim terminates
+  claim if result { not before.is_empty() }
 
   @left.matches(:left, before) and @right.matches(:right, after)
 }

@@ -192,13 +192,13 @@ fn first_char(text: Str) -> Char? {
 // Returns the size in bytes of the token that `solid` begins with. It has no spaces.
 pub fn token_size(solid: Str) -> Size {
   claim result == token_end(solid)
-  claim solid.is_empty() or result > 0
+  claim solid.is_boundary(result) and (solid.is_empty() or result > 0)
 
   var reader = Reader.new(), size: Size = 0, seen: Size = 0
   while first_char(solid[seen..]) is some(c) {
     spec further = longest(solid[seen..], reader)
 
-    invariant size <= seen <= solid.size and solid.is_boundary(seen)
+    invariant size <= seen <= solid.size and solid.is_boundary(seen) and solid.is_boundary(size)
     invariant longest(solid, Reader.new()) == if further > 0 { seen + further } else { size }
     invariant size > 0 or (seen == 0 and reader == Reader.new())
 
