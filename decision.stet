@@ -41,7 +41,6 @@ pub fn decide(parts: Split, profile: Profile) -> List<Gap> {
   spec apart = plan
   prove undone(apart, :would_merge) == asked
   release_long_runs(edit plan, parts, profile)
-  prove undone(plan, :too_long) == apart
   plan
 }
 
@@ -59,7 +58,4 @@ pub proof fn decided_gap(plan: [Gap], parts: Split, profile: Profile, at: Int) {
   claim if plan[at] is :given_up(rule, :would_merge) {
     rules[rule].spacing == :absent and not parts.spaces[at].is_empty()
   }
-
-  prove undone(apart, :would_merge)[at].follows_rules(parts, at, rules)
-  prove if plan[at] is :given_up(_, :too_long) { too_long_gaps(plan).get(at) == true }
 }

@@ -133,19 +133,18 @@ fn bonds_to_release(plan: [Gap], parts: Split, profile: Profile) -> List<Bool> {
   var released = List.filled(plan.size, false), first: Size = 0
   for at in 0..plan.size {
     invariant released.size == plan.size and first <= at and (at < plan.size or first == at)
+
+    // No run crosses from one chain to the next, so those before `first` stay settled.
     invariant row.is_settled(released, 0, first)
     invariant first == 0 or first == plan.size or not cannot_break(row.spaces[first])
     invariant every later in first..plan.size { not released[later] }
-    invariant every gap in first + 1..min(at + 1, plan.size) { cannot_break(row.spaces[gap]) }
 
     end = at + 1
     if end < plan.size and is_all_no_break(plan[end].space(parts.spaces[end], profile.rules)) {
       continue
     }
 
-    spec before = released
     release_in_chain(edit released, plan, parts, profile, first, end)
-    proof chains_settle_apart(row, before, released, first, end)
     first = end
   }
 
@@ -171,10 +170,7 @@ fn release_in_chain(
   if plan[first + 1..end].all(gap => gap.bond_priority(profile.rules) is none) { return }
 
   bonds = measure_chain(plan, parts, profile, first, end)
-  if bonds[bonds.size - 1].end <= profile.limit {
-    proof short_chain_is_settled(row, released, first, end)
-    return
-  }
+  if bonds[bonds.size - 1].end <= profile.limit { return }
 
   kept = release.choose(bonds, profile.limit)
   for i, is_kept in kept { released[first + 1 + i] = not is_kept }

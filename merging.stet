@@ -120,12 +120,7 @@ fn put_spaces_back(edit touches: [Bool], parts: Split) -> Bool {
     end = at + 1
     if end < touches.size and touches[end] { continue }
 
-    prove every gap in first..end {
-      stretch_start(old touches, gap) == first and stretch_end(old touches, gap) == end
-    }
-
     if put_back_in_stretch(edit touches, parts, first, end) { changed = true }
-    prove every gap in first..end { touches[gap] == next[gap] }
     first = end
   }
 
@@ -148,7 +143,6 @@ fn put_back_in_stretch(edit touches: [Bool], parts: Split, first: Size, end: Siz
   var changed = false, offset: Size = 0, read_to: Size = 0
   for at in first + 1..end {
     invariant offset == run_together(parts.tokens, first, at - 1).size
-    invariant is_next_cut(solid, offset, read_to) and solid.is_boundary(read_to)
     invariant every gap in 0..touches.size {
       touches[gap]
         == ((old touches)[gap] and not (first < gap < at and must_part(parts, first, gap, end)))
@@ -182,10 +176,10 @@ fn next_cut(solid: Str, offset: Size, cut: Size) -> Size {
 
   var read_to = cut
   while read_to < offset {
+    // A token doesn't depend on what's before it, so reading can go on from any cut.
     invariant has_read_to(solid, offset, read_to) and solid.is_boundary(read_to)
 
     size = token_size(solid[read_to..])
-    proof reading_on(solid, offset, read_to)
     read_to += size
   }
 

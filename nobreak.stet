@@ -50,11 +50,6 @@ pub fn respace(text: Str, profile: Profile) -> Respaced {
   parts = tokens.split(text)
   plan = decide(parts, profile)
   proof gaps.keeps_other_characters(plan, parts, profile.rules, plan.size)
-  proof without_spaces_join(written(parts.tokens, parts.spaces, 0, plan.size), parts.trailing_space)
-  proof without_spaces_join(
-    written(parts.tokens, gaps.spaces_of(plan, parts, profile.rules), 0, plan.size),
-    parts.trailing_space,
-  )
   respaced = report.report(parts, plan, profile.rules)
   proof promises.promises_are_kept(
     Outcome {

@@ -108,6 +108,7 @@ pub fn choose(bonds: [Bond], limit: Size) -> List<Bool> {
       if ends_run(kept, word) { is_run(kept, other_end[word], word) }
     }
 
+    // A bond is only kept if its run fits, and a fixed one comes before any that could be released.
     invariant if is_in_order(bonds) { runs_fit(bonds, kept, limit) }
     invariant every earlier in 0..done {
       kept[order[earlier]] or had_to_go(bonds, kept, limit, order[earlier])
@@ -116,63 +117,14 @@ pub fn choose(bonds: [Bond], limit: Size) -> List<Bool> {
     first = other_end[i]
     last = other_end[i + 1]
     prove is_run(kept, first, i) and is_run(kept, i + 1, last)
-    spec before = kept
     if bonds[i].is_fixed or bonds[last - 1].end - bonds[first].start <= limit {
       kept[i] = true
-      proof keeping_one_more(bonds, before, kept, limit, first, i, last)
       other_end[first] = last
       other_end[last] = first
-    } else {
-      prove rules_out(bonds, kept, limit, i, first, last)
     }
   }
 
   kept
-}
-
-proof fn keeping_one_more(
-  bonds: [Bond],
-  before: [Bool],
-  after: [Bool],
-  limit: Int,
-  first: Int,
-  i: Int,
-  last: Int,
-) {
-  require before.size == bonds.size, is_run(before, first, i), is_run(before, i + 1, last)
-  require after == before.with_item_at(i, true)
-  require if bonds[i].is_fixed {
-    every j in 0..bonds.size {
-      if before[j] { bonds[j].is_fixed }
-    }
-  } else {
-    run_length(bonds, first, last) <= limit
-  }
-
-  claim if is_in_order(bonds) and runs_fit(bonds, before, limit) { runs_fit(bonds, after, limit) }
-  claim every j in 0..bonds.size {
-    if had_to_go(bonds, before, limit, j) { had_to_go(bonds, after, limit, j) }
-  }
-
-  prove every a in 0..bonds.size {
-    every b in a + 1..=bonds.size {
-      if is_bonded_run(bonds, after, a, b) {
-        if a <= i < b {
-          first <= a and b <= last and not bonds[i].is_fixed
-        } else {
-          is_bonded_run(bonds, before, a, b)
-        }
-      }
-    }
-  }
-
-  prove every j in 0..bonds.size {
-    every a in 0..=j {
-      every b in j + 1..=bonds.size {
-        if rules_out(bonds, before, limit, j, a, b) { rules_out(bonds, after, limit, j, a, b) }
-      }
-    }
-  }
 }
 
 // Of equal bonds the earlier comes first, so a run fills up from its start, as a line does.

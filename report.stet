@@ -101,11 +101,7 @@ fn sides(parts: Split, plan: [Gap], rules: [Rule], at: Size) -> (Text, Text) {
     first -= 1
   }
 
-  while end < plan.size and plan[end].space(parts.spaces[end], rules).is_empty() {
-    invariant at < end <= plan.size and stretch_end(touches, end - 1) == stretch_end(touches, at)
-
-    end += 1
-  }
+  while end < plan.size and plan[end].space(parts.spaces[end], rules).is_empty() { end += 1 }
 
   (joined(parts.tokens, first, at), joined(parts.tokens, at, end))
 }

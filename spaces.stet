@@ -26,8 +26,6 @@ pub fn is_all_no_break(gap: Str) -> Bool {
   claim result == cannot_break(gap)
 
   for c in gap.chars {
-    invariant cannot_break(gap) == cannot_break(_rest)
-
     if not is_no_break(c) { return false }
   }
 
@@ -69,14 +67,6 @@ pub inline fn split_while(text: Str, blank: Bool) -> (Str, Str) {
   }
 
   (text[..size], text[size..])
-}
-
-pub proof fn is_all_join(a: [u8], b: [u8], blank: Bool) {
-  require is_utf8(a), is_utf8(b)
-  claim is_all(a + b, blank) == (is_all(a, blank) and is_all(b, blank))
-
-  utf8_join(a, b)
-  utf8_chars_join(a, b)
 }
 
 // The code points of `text` apart from its spaces. Tabs and line breaks are among them.

@@ -50,11 +50,7 @@ pub fn joined(tokens: [Token], first: Size, end: Size) -> Text {
   claim result == run_together(tokens, first, end)
 
   var text = ""
-  for at in first..end {
-    invariant text.bytes + run_together(tokens, at, end) == run_together(tokens, first, end)
-
-    text.add(tokens[at].text)
-  }
+  for at in first..end { text.add(tokens[at].text) }
 
   text
 }

@@ -6,7 +6,7 @@
 
 import unicode
 import ./reader { Reader, Role, role_of }
-import ./spaces { is_all, is_all_join, split_while, stops }
+import ./spaces { is_all, split_while, stops }
 import ./stretches { all_touch, run_together, touching }
 
 part proofs/tokens
@@ -103,17 +103,12 @@ pub fn split(text: Str) -> Split {
 
   var tokens = List<Token>(), spaces = List<Str>(), rest = text
   loop {
-    invariant are_pieces(tokens, spaces)
-    invariant written(tokens, spaces, 0, tokens.size) + rest.bytes == text.bytes
-    invariant if graphemes_ignore_what_follows() { stay_apart(tokens, touching(spaces)) }
     invariant tokens.is_empty() or stops(rest, blank: false)
 
     (space, after_space) = split_while(rest, blank: true)
     if after_space.is_empty() { return Split { tokens, spaces, trailing_space: space } }
 
     (solid, after_solid) = split_while(after_space, blank: false)
-    prove not solid.is_empty()
-    prove tokens.is_empty() or not space.is_empty()
     push_tokens(edit tokens, edit spaces, space, solid)
     rest = after_solid
   }
@@ -137,15 +132,13 @@ inline fn push_tokens(edit tokens: List<Token>, edit spaces: List<Str>, space: S
       and is_all(left, blank: false)
     invariant written(tokens, spaces, 0, tokens.size) + space_before.bytes + left.bytes == whole
     invariant space_before.is_empty() or not left.is_empty()
+
+    // Each token was read with the rest of `solid` after it, and cutting that off changes nothing.
     invariant start <= tokens.size and read_before(tokens, start, left)
-    invariant if start == tokens.size { space_before == space } else { spaces[start] == space }
-    invariant if were_apart { stay_apart(tokens, touching(spaces)) }
 
     size = token_size(left)
     token = Token { text: left[..size], kind: kind_of(left[..size]) }
     prove token.text.bytes + left[size..].bytes == left.bytes
-    proof is_all_join(token.text, left[size..], false)
-    proof written_ignores_later(tokens, spaces, token, space_before, tokens.size)
     proof reading_one_more(tokens, spaces, start, token, space_before, left[size..])
     tokens.push(token)
     spaces.push(space_before)

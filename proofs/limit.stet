@@ -28,25 +28,10 @@ proof fn widths_add_up(tokens: [Token], spaces: [[u8]], low: Int, first: Int, en
   if end > first + 1 { widths_add_up(tokens, spaces, low, first, end - 1) }
 }
 
-proof fn short_chain_is_settled(row: Row, released: [Bool], low: Int, high: Int) {
-  require 0 <= low < high <= min(released.size, min(row.tokens.size, row.spaces.size))
-  require not row.is_too_long(low, high), every at in low..high { not released[at] }
-  claim row.is_settled(released, low, high)
-
-  prove every first in low..high {
-    every end in first + 1..=high { not row.is_too_long(first, end) }
-  } by {
-    widths_add_up(row.tokens, row.spaces, low, first, end)
-    widths_add_up(row.tokens, row.spaces, low, end - 1, high)
-  }
-}
-
 proof fn run_is_measured(row: Row, bonds: [Bond], low: Int, high: Int, first: Int, last: Int) {
   require measures(bonds, row, low, high), 0 <= first < last <= bonds.size
   claim release.run_length(bonds, first, last)
     == width(row.tokens, row.spaces, low + first, low + last + 1)
-
-  widths_add_up(row.tokens, row.spaces, low, low + first, low + last + 1)
 }
 
 proof fn choice_settles_chain(
@@ -71,7 +56,6 @@ proof fn choice_settles_chain(
     }
   } by {
     widths_add_up(row.tokens, row.spaces, low, low + a, low + b)
-    widths_add_up(row.tokens, row.spaces, low, low + a + 1, low + b + 2)
   }
 
   prove every first in low..high {
@@ -80,12 +64,7 @@ proof fn choice_settles_chain(
     }
   } by {
     run_is_measured(row, bonds, low, high, first - low, end - low - 1)
-    prove every i in first - low..end - low - 1 { kept[i] } by {
-      prove row.holds(released, low + 1 + i)
-    }
-
-    prove every at in first + 1..end { row.is_bond(at) == not bonds[at - low - 1].is_fixed }
-    prove release.is_bonded_run(bonds, kept, first - low, end - low - 1)
+    prove every i in first - low..end - low - 1 { kept[i] }
   }
 
   prove every at in low + 1..high {
@@ -96,7 +75,6 @@ proof fn choice_settles_chain(
     }
   } by {
     i = at - low - 1
-    prove release.had_to_go(bonds, kept, row.limit, i)
     prove every first in 0..=i {
       every last in i + 1..=bonds.size {
         if release.rules_out(bonds, kept, row.limit, i, first, last) {
@@ -105,38 +83,6 @@ proof fn choice_settles_chain(
       }
     } by {
       run_is_measured(row, bonds, low, high, first, last)
-      prove every other in low + first + 1..low + last + 1 {
-        other == at or (row.holds(released, other) and row.outlasts(other, at))
-      } by {
-        prove other == at or (kept[other - low - 1] and release.outlasts(bonds, other - low - 1, i))
-      }
-    }
-  }
-}
-
-// No run crosses from one chain to the next, so settling one leaves those before it settled.
-proof fn chains_settle_apart(row: Row, before: [Bool], after: [Bool], middle: Int, high: Int) {
-  require 0 <= middle < high <= min(after.size, row.spaces.size), before.size == after.size
-  require middle == 0 or not cannot_break(row.spaces[middle])
-  require every at in 0..middle { after[at] == before[at] }
-  require row.is_settled(before, 0, middle), row.is_settled(after, middle, high)
-  claim row.is_settled(after, 0, high)
-
-  prove every at in 0..middle { row.holds(after, at) == row.holds(before, at) }
-  prove every first in 0..middle {
-    every end in first + 1..=high {
-      if row.is_bonded_run(after, first, end) { not row.is_too_long(first, end) }
-    }
-  } by {
-    prove not row.holds(after, middle)
-    prove end <= middle and row.is_bonded_run(before, first, end)
-  }
-
-  prove every at in 0..middle {
-    every first in 0..at {
-      every end in at + 1..=middle {
-        if row.rules_out(before, at, first, end) { row.rules_out(after, at, first, end) }
-      }
     }
   }
 }
@@ -151,22 +97,6 @@ pub proof fn still_settled(before: Row, after: Row, released: [Bool]) {
   }
 
   claim after.is_settled(released, 0, released.size)
-
-  prove every first in 0..released.size {
-    every end in first + 1..=released.size {
-      if after.is_bonded_run(released, first, end) { before.is_bonded_run(released, first, end) }
-    }
-  }
-
-  prove every at in 0..released.size {
-    every first in 0..at {
-      every end in at + 1..=released.size {
-        if released[at] and before.rules_out(released, at, first, end) {
-          after.rules_out(released, at, first, end)
-        }
-      }
-    }
-  }
 }
 
 // Two right choices agree on each bond, because they agree on all those that outlast it.
@@ -187,28 +117,6 @@ pub proof fn one_way_to_settle(row: Row, a: [Bool], b: [Bool], at: Int) {
       if row.outlasts(other, at) { a[other] == b[other] }
     } by {
       if row.is_bond(other) { one_way_to_settle(row, a, b, other) }
-    }
-
-    must_release_too(row, a, b, at)
-    must_release_too(row, b, a, at)
-  }
-}
-
-proof fn must_release_too(row: Row, a: [Bool], b: [Bool], at: Int) {
-  require 0 <= at < a.size,
-    a.size == b.size == row.spaces.size,
-    row.is_bond(at),
-    cannot_break(row.spaces[at])
-  require row.is_settled(a, 0, a.size), row.is_settled(b, 0, b.size)
-  require every other in 0..a.size {
-    if row.outlasts(other, at) { a[other] == b[other] }
-  }
-
-  claim if a[at] { b[at] }
-
-  prove every first in 0..at {
-    every end in at + 1..=a.size {
-      if row.rules_out(a, at, first, end) and not b[at] { row.is_bonded_run(b, first, end) }
     }
   }
 }

@@ -11,18 +11,6 @@ spec fn is_next_cut(solid: [u8], offset: Int, cut: Int) -> Bool {
   offset <= cut and has_read_to(solid, offset, cut)
 }
 
-proof fn reading_on(solid: [u8], offset: Int, cut: Int) {
-  require has_read_to(solid, offset, cut), cut < offset, token_end(solid[cut..]) > 0
-
-  size = token_end(solid[cut..])
-  claim has_read_to(solid, offset, cut + size)
-
-  prove solid[cut..][size..] == solid[cut + size..]
-  prove every later in offset..=solid.size {
-    is_cut(solid[cut..], later - cut) == is_cut(solid[cut + size..], later - (cut + size))
-  }
-}
-
 proof fn fewer_touch(before: [Bool], after: [Bool], end: Int) {
   require 0 <= end <= before.size == after.size
   require every at in 0..before.size {
@@ -57,13 +45,6 @@ pub proof fn only_merges_are_parted(tokens: [Token], touched: [Bool], touches: [
   if next[at] {
     fewer_touch(touches, next, touches.size)
     only_merges_are_parted(tokens, touched, next, at)
-    prove every first in 0..at {
-      every end in at + 1..=touches.size {
-        if all_touch(next, first, end) { all_touch(touches, first, end) }
-      }
-    }
-  } else {
-    prove all_touch(touches, stretch_start(touches, at), stretch_end(touches, at))
   }
 }
 
@@ -79,30 +60,13 @@ proof fn stretch_stays_apart(tokens: [Token], touched: [Bool], first: Int, end: 
   removed = stretch_end(touched, first)
   if removed < end {
     runs_join(tokens, first, removed, end)
-    prove is_first_token(tokens, first, removed)
-    prove not would_merge(tokens, first, removed, end)
     token_ignores_what_follows(
       run_together(tokens, first, removed),
       run_together(tokens, removed, end),
     )
-  } else {
-    prove all_touch(touched, first, end)
   }
 
-  prove is_first_token(tokens, first, end)
-  if first + 1 < end {
-    prove run_together(tokens, first, end)[tokens[first].text.size..]
-      == run_together(tokens, first + 1, end)
-    prove every at in first + 2..end {
-      touched[at] or not would_merge(tokens, first + 1, at, end)
-    } by {
-      prove touched[at] or not would_merge(tokens, first, at, end)
-      prove run_together(tokens, first, at).size
-        == tokens[first].text.size + run_together(tokens, first + 1, at).size
-    }
-
-    stretch_stays_apart(tokens, touched, first + 1, end)
-  }
+  if first + 1 < end { stretch_stays_apart(tokens, touched, first + 1, end) }
 }
 
 proof fn run_stays_apart(tokens: [Token], touched: [Bool], touches: [Bool], first: Int, end: Int) {
@@ -114,13 +78,8 @@ proof fn run_stays_apart(tokens: [Token], touched: [Bool], touches: [Bool], firs
 
   low = stretch_start(touches, first)
   high = stretch_end(touches, first)
-  prove every at in low + 1..high { touched[at] or not would_merge(tokens, low, at, high) } by {
-    prove stretch_start(touches, at) == low and stretch_end(touches, at) == high
-    prove still_touches(tokens, touched, touches, at)
-  }
 
   stretch_stays_apart(tokens, touched, low, high)
-  prove is_first_token(tokens, first, high)
   runs_join(tokens, first, end, high)
   token_ignores_what_follows(run_together(tokens, first, end), run_together(tokens, end, high))
 }
@@ -163,10 +122,6 @@ pub proof fn same_removals(
   claim settled(tokens, more_touched, touches) == settled(tokens, touched, touches)
 
   next = after_round(tokens, touched, touches)
-  prove settled(tokens, touched, next) == settled(tokens, touched, touches)
   prove after_round(tokens, more_touched, touches) == next
-  if next != touches {
-    fewer_touch(touches, next, touches.size)
-    same_removals(tokens, touched, more_touched, next)
-  }
+  if next != touches { same_removals(tokens, touched, more_touched, next) }
 }

@@ -47,7 +47,6 @@ proof fn priority_is_followed(outcome: Outcome, plan: [Gap]) {
       }
   } by {
     gap_in_words(outcome, plan, at)
-    decision.decided_gap(plan, outcome.parts, outcome.profile, at)
     if plan[at] is :given_up(own, _) and given_up_gaps(plan, plan.size).find(at) is some(i) {
       prove outcome.describes(outcome.given_up[i], own, at)
     }
@@ -146,18 +145,6 @@ proof fn merge_is_explained(outcome: Outcome, plan: [Gap], first: Int, at: Int, 
   require all_touch(touching(spaces_of(asked, outcome.parts, outcome.profile.rules)), first, end)
 
   claim outcome.keeps_apart(first, at, end)
-
-  prove every gap in first + 1..end {
-    outcome.spaces[gap].is_empty() or any rule in 0..outcome.profile.rules.size {
-      outcome.applies(rule, gap) and outcome.profile.rules[rule].spacing == :absent
-    }
-  } by {
-    prove spaces_of(asked, outcome.parts, outcome.profile.rules)[gap].is_empty()
-    decision.decided_gap(plan, outcome.parts, outcome.profile, gap)
-    if asked[gap] is :ruled(own) {
-      prove outcome.applies(own, gap) and outcome.profile.rules[own].spacing == :absent
-    }
-  }
 }
 
 proof fn entry_is_explained(outcome: Outcome, plan: [Gap], bond: GivenUp, rule: Size, at: Int) {

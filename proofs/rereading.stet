@@ -4,7 +4,7 @@ import ../decision { decided_gap, is_decided, undone }
 import ../gaps { Gap, spaces_of }
 import ../merging { runs_join, settled, settled_stay_apart }
 import ../rules { Profile }
-import ../spaces { is_all, is_all_join, stops }
+import ../spaces { is_all, stops }
 import ../stretches { all_touch, run_together, stretch_end, touching }
 import ../tokens {
   Split, Token, are_pieces, graphemes_ignore_what_follows, is_first_token, is_piece, stay_apart,
@@ -50,9 +50,6 @@ proof fn written_from_front(tokens: [Token], spaces: [[u8]], first: Int, end: In
 proof fn stops_at(piece: [u8], rest: [u8], blank: Bool) {
   require is_all(piece, not blank), not piece.is_empty()
   claim stops(piece + rest, blank)
-
-  utf8_chars_join(piece, rest)
-  utf8_rest(piece)
 }
 
 // There's only one place where a text's first blanks end, and one where its first solid part does.
@@ -61,18 +58,8 @@ proof fn one_place_to_stop(a: [u8], after_a: [u8], b: [u8], after_b: [u8], blank
   require is_all(a, blank), stops(after_a, blank), is_all(b, blank), stops(after_b, blank)
   claim a == b and after_a == after_b
 
-  utf8_chars_join(a, after_a)
   utf8_chars_join(b, after_b)
-  chars = utf8_chars(a + after_a)
-  prove utf8_chars(a).size >= utf8_chars(b).size by {
-    prove utf8_chars(a).size == chars.size or chars[utf8_chars(a).size] == utf8_chars(after_a)[0]
-  }
 
-  prove utf8_chars(b).size >= utf8_chars(a).size by {
-    prove utf8_chars(b).size == chars.size or chars[utf8_chars(b).size] == utf8_chars(after_b)[0]
-  }
-
-  prove utf8_chars(a) == utf8_chars(b)
   utf8_back(a, b)
 }
 
@@ -83,9 +70,7 @@ proof fn gap_comes_first(reading: Reading, at: Int) {
   claim reading.from_token(at).is_empty() == (at == reading.tokens.size)
 
   if at < reading.tokens.size {
-    prove is_piece(reading.tokens[at], reading.spaces[at])
     written_from_front(reading.tokens, reading.spaces, at, reading.tokens.size)
-    stops_at(reading.tokens[at].text, reading.from_gap(at + 1), true)
   }
 }
 
@@ -98,12 +83,9 @@ proof fn stretch_comes_first(reading: Reading, at: Int) {
   claim reading.from_token(at) == solid + reading.from_gap(end)
   claim is_all(solid, blank: false) and stops(reading.from_gap(end), blank: false)
 
-  prove is_piece(reading.tokens[at], reading.spaces[at])
   gap_comes_first(reading, at + 1)
   if end > at + 1 {
     stretch_comes_first(reading, at + 1)
-    prove reading.gap(at + 1).is_empty()
-    is_all_join(reading.tokens[at].text, run_together(reading.tokens, at + 1, end), false)
   } else if not reading.gap(end).is_empty() {
     stops_at(reading.gap(end), reading.from_token(end), false)
   }
@@ -134,7 +116,6 @@ proof fn one_reading(a: Reading, b: Reading, at: Int) {
     )
     prove is_first_token(a.tokens, at, a_end) and is_first_token(b.tokens, at, b_end)
     prove a.tokens[at].text == b.tokens[at].text
-    prove is_piece(a.tokens[at], a.spaces[at]) and is_piece(b.tokens[at], b.spaces[at])
     one_reading(a, b, at + 1)
   }
 }

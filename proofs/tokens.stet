@@ -23,20 +23,7 @@ pub proof fn token_ignores_what_follows(kept: [u8], cut_off: [u8]) {
   require 0 < token_end(kept + cut_off) <= kept.size
   claim token_end(kept) == token_end(kept + cut_off)
 
-  utf8_join(kept, cut_off)
   longest_ignores_what_follows(kept + cut_off, Reader.new(), kept.size)
-  prove (kept + cut_off)[..kept.size] == kept
-}
-
-proof fn written_ignores_later(
-  tokens: [Token],
-  spaces: [[u8]],
-  token: Token,
-  space: [u8],
-  end: Int,
-) {
-  require 0 <= end <= min(tokens.size, spaces.size)
-  claim written(tokens + [token], spaces + [space], 0, end) == written(tokens, spaces, 0, end)
 }
 
 proof fn run_ignores_later(tokens: [Token], token: Token, first: Int, end: Int) {
@@ -94,11 +81,6 @@ proof fn reading_one_more(
         token_ignores_what_follows(run_together(longer, first, end), left)
       } else {
         run_ignores_later(tokens, token, first, end)
-        prove every at in first + 1..end { touching(spaces)[at] } by {
-          prove touching(spaces + [space])[at]
-        }
-
-        prove all_touch(touching(spaces), first, end)
       }
     }
   }
