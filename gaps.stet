@@ -73,8 +73,18 @@ pub fn Gap.give_up(edit self, reason: Reason) {
   self = :given_up(rule, reason)
 }
 
+pub spec fn Gap.bond(self, rules: [Rule]) -> Int? {
+  if self is :ruled(rule) and rule < rules.size and rules[rule].spacing != :ordinary {
+    rules[rule].priority
+  } else {
+    none
+  }
+}
+
 // Returns the priority of the rule that has made this gap a bond, if one has.
 pub fn Gap.bond_priority(self, rules: [Rule]) -> Int? {
+  claim result == @bond(rules)
+
   :ruled(rule) = self else return none
   if rules[rule].spacing.is_bond { rules[rule].priority } else { none }
 }

@@ -32,12 +32,12 @@ pub spec fn row_of(plan: [Gap], parts: Split, profile: Profile) -> Row {
   claim result.tokens == parts.tokens and result.limit == profile.limit
   claim result.spaces == spaces_of(plan, parts, profile.rules)
   claim result.bonds.size == plan.size
-  claim every at, gap in plan { result.bonds[at] == gap.bond_priority(profile.rules) }
+  claim every at, gap in plan { result.bonds[at] == gap.bond(profile.rules) }
 
   Row {
     tokens: parts.tokens,
     spaces: spaces_of(plan, parts, profile.rules),
-    bonds: plan.map(gap => gap.bond_priority(profile.rules)),
+    bonds: plan.map(gap => gap.bond(profile.rules)),
     limit: profile.limit,
   }
 }
