@@ -6,9 +6,9 @@
   up", so such a weak bond is kept.
 - **Which addresses are meant?** Web, e-mail, network and file addresses. A postal address is
   ordinary text.
-- **Are "9am" and "9h" clock times?** They're read as a number and its unit, like "9pm" of length or
-  "9h" of work. No language profile adds a space there, but a caller's rule that inserts one would.
-  "9:30am" and "9h30" are clock times.
+- **Are "9am" and "9h" clock times?** No, they're read as a number and its unit, like "9kg". No
+  language profile adds a space there, but a caller's rule that inserts one would. "9:30am" and
+  "9h30" are clock times.
 - **May a line break at a narrow space?** No. It's the one that French puts before "?", so it's a
   bond like any other.
 - **What if two rules have the same priority?** The one that's listed first wins.
@@ -26,19 +26,20 @@
 - A period, colon, slash, hyphen or apostrophe with letters or digits touching both sides is part of
   a word or an address, so no rule sees a gap in "note:this", "end.Next" or "and/or".
 - Once a word looks like an address, so is a "?", "!", ";" or "," inside it. Punctuation at its end
-  isn't part of it, and is spaced like any other, unless it's a slash, a backslash, "=", "#", "::" or
-  a bracket that the address opened.
+  isn't part of it, and is spaced like any other, unless it's a slash, a backslash, "=", "#", "::"
+  or a bracket that the address opened.
 - An address ends at a ")" that it didn't open, and at a symbol that a URL has to escape, such as a
   long dash or "€".
 - A path may begin with "./", "../", "~/", "~name/", ".name/" or a backslash. One that has spaces is
   read as several words.
 - A no-break space that came with the text stays if no rule matches its gap, even in a run that's
-  over the limit. It counts toward that run's length.
+  over the limit. It counts toward that run's length, unless it's at the run's start or end.
 - A bond that a rule inserted is released like any other, so a very long word before a French "?"
   gets an ordinary space after it.
 - A line break between "10" and "kg" stays, and isn't listed as a bond that was given up.
 - A letter with its accents, or an emoji, counts as one character, and a soft hyphen as none. A
   hyphen doesn't end a run.
+- If several removals would together make one token, as in "10 : 30", all of those spaces stay.
 - Of bonds with equal priority, the earlier is kept.
 - A lone capital that ends a sentence, as in "plan B. Then", is taken for an initial.
 - The language profiles only add a space for French punctuation and "%", so "10kg" stays as it is.
