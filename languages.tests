@@ -24,6 +24,18 @@ test in_french {
   `Ouvrez C:\ ici`                        => `Ouvrez C:\ ici`
 }
 
+test "French adds no space to an address that has a dash, a symbol or a lone bracket" {
+  address = each(
+    "https://fr.wikipedia.org/wiki/Bose–Einstein?action=edit",
+    "https://fr.wikipedia.org/wiki/«_Art_»",
+    "www.a.fr?prix=5€&q=a!b",
+    "https://a.fr/a)b?c=d",
+    `https://a.fr/{id}?c=d`,
+  )
+
+  expect in_french("Voir {address} ici") == "Voir {address} ici"
+}
+
 test "German" {
   expect shown("Das sind z. B. 5 km, d. h. viel (S. 7) !", german())
     == "Das sind z.^B. 5~km, d.^h. viel (S.~7)!"
