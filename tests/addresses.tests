@@ -1,6 +1,7 @@
 // Draws clock times and addresses from their parts, and puts them among drawn prose and rules.
 
 import nobreak { Profile, Rule, respace }
+import unicode
 import nobreak/languages
 import ../helpers { DrawnProfile, Picks, prose }
 
@@ -119,4 +120,44 @@ test "clock times and addresses come out as they went in, under any rules" (
     (between, _) = (from_address else panic("a § was lost")).cut_text("§")
     expect between.contains(kept)
   }
+}
+
+// Each of these can only be the start of an address.
+fn Dice.sure_start(edit self) -> Text {
+  match @below(4) {
+    0 => @pick("https:// file:/// git+ssh://")
+    1 => "{@domain()}{@pick("/ ?q= #")}"
+    2 => "mailto:{@name()}@{@domain()}?subject="
+    else => @pick(`/home/ src/lib/ ./ ../ ~/ ~ann/ .git/ C:\ \\server\ 10.0.0.1/a/`)
+  }
+}
+
+const symbols = `!"#$%&'()*+,-./:;<=>?@[\]^_{|}~–—…€°«»“”❤`
+
+// A » that the address didn't open closes a quotation around it, so here each has its «.
+fn solid(text: Str) -> Text { unicode.words(text).join("").replace("»", "a«b»") }
+
+test "an address goes on to its last letter, whatever characters come before that" (
+  rolls: [u8; 32],
+  picks: Picks,
+  noise: Text,
+) {
+  var dice = Dice { rolls }
+  marks = symbols.char_list()
+  inside = picks.map(pick => "{marks[Int(pick) % marks.size]}{dice.pick("∅ ∅ a 1")}").join("")
+  for middle in [inside, prose(picks), noise] {
+    kept = "{dice.sure_start()}{solid(middle)}z"
+    expect spread(kept) == kept
+  }
+}
+
+test "words with one slash or period aren't so surely an address, and end at a dash or a quote" {
+  expect spread("et/ou—a") == "et/ou — a"
+  expect spread("U.S.—10") == "U.S . — 10"
+  expect spread("«oui»/«non»") == "« oui » / « non »"
+}
+
+test "an address ends with the quotation that it's in" {
+  expect spread("«https://a.fr/b»[1]") == "« https://a.fr/b » [ 1 ]"
+  expect spread("«https://a.fr/«b»»,«c»") == "« https://a.fr/«b» » , « c »"
 }
