@@ -25,11 +25,12 @@
 ## Other rules that a user would notice
 - A period, colon, slash, hyphen or apostrophe with letters or digits touching both sides is part of
   a word or an address, so no rule sees a gap in "note:this", "end.Next" or "and/or".
-- Once a word looks like an address, so is a "?", "!", ";" or "," inside it. Punctuation at its end
-  isn't part of it, and is spaced like any other, unless it's a slash, a backslash, "=", "#", "::"
-  or a bracket that the address opened.
-- An address ends at a ")" that it didn't open, and at a symbol that a URL has to escape, such as a
-  long dash or "€".
+- Once a word looks like an address, so is a "?", "!", ";" or "," inside it. A mark or a symbol at
+  its end isn't part of it, and is spaced like any other, unless it's a slash, a backslash, "=",
+  "#", "::", or closes a bracket or a "«" that the address opened.
+- What surely begins an address, as "https://", "a.fr/", "a.fr?q=", "C:\", "~/" and a second slash
+  do, goes on to the last letter or digit before a space, or before a "»" that it didn't open. So no
+  rule sees a gap in "a.fr/b—then". But "and/or", "/a" and "a.fr" end at a long dash or a symbol.
 - A path may begin with "./", "../", "~/", "~name/", ".name/" or a backslash. One that has spaces is
   read as several words.
 - A no-break space that came with the text stays if no rule matches its gap, even in a run that's

@@ -27,8 +27,8 @@ pub fn role_of(first: Char) -> Role {
     '.' | ':' | '@' => :separator
     '-' | '‐' | '‑' | '\'' | '’' | '_' | '+' | '&' | '=' | '#' | '%' | '~' | '*' => :connector
     ',' => :comma
-    '(' | '[' => :opening
-    ')' | ']' => :closing
+    '(' | '[' | '{' => :opening
+    ')' | ']' | '}' => :closing
     '?' | '!' | ';' | '$' | '|' => :query
     c if unicode.is_letter(c) => :letter
     c => match unicode.category(c) {
@@ -69,7 +69,11 @@ pub type Reader {
   has_letter: Bool = false,
   has_separator: Bool = false,
   is_address: Bool = false,
+  // "and/or" and "U.S." only look like addresses. "a.fr/", "~/" and "a.fr?q=" surely begin one, so
+  // any character may be inside it.
+  is_sure: Bool = false,
   open_brackets: Int = 0,
+  has_open_quote: Bool = false,
 }
 
 pub fn Reader.new() -> Reader { Reader {} }
@@ -86,7 +90,7 @@ pub fn Reader.after(self, c: Char) -> Reader? {
     :compound => @after_compound(c)
     :colon if c == ':' => Reader { follows_colon: true }.after_compound(c)
     :dot if c == '.' => Reader { stage: :dots }
-    :dot | :dots | :tilde if role_of(c) == :slash => Reader {}.after_compound(c)
+    :dot | :dots | :tilde if role_of(c) == :slash => Reader { is_sure: true }.after_compound(c)
     :dot | :tilde if role_of(c) == :letter => Reader { needs_slash: true }.after_compound(c)
     :in_brackets if c.to_digit(16) is not none or c is ':' | '.' => Reader { stage: :in_brackets }
     :in_brackets if c == '%' => Reader { stage: :in_zone }
@@ -136,6 +140,7 @@ fn Reader.after_compound(self, c: Char) -> Reader? {
       next.is_whole = true
     }
     :slash => {
+      next.is_sure = @is_sure or @is_address or @needs_slash or @follows_colon
       next.is_address = true
       next.needs_slash = false
       next.is_whole = true
@@ -145,7 +150,10 @@ fn Reader.after_compound(self, c: Char) -> Reader? {
       next.has_separator = true
       next.is_whole = @follows_colon and c == ':'  // As in "2001:db8::".
     }
-    :connector => next.is_whole = @is_address and c is '=' | '#'
+    :connector => if @is_address and c is '=' | '#' {
+      next.is_sure = true
+      next.is_whole = true
+    }
     :comma => if @previous != :digit and not @is_address { return none }
     :opening | :closing | :query if not @is_address => return none
     :opening => next.open_brackets += 1
@@ -154,7 +162,14 @@ fn Reader.after_compound(self, c: Char) -> Reader? {
       next.is_whole = true
     }
     :query => {}
-    :closing | :other => return none
+    :closing | :other if not @is_sure => return none
+    :other if c == '«' => next.has_open_quote = true
+    :other if c == '»' => {
+      if not @has_open_quote { return none }  // It closes a quotation that the address is in.
+      next.has_open_quote = false
+      next.is_whole = true
+    }
+    :closing | :other => {}
   }
 
   next

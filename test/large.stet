@@ -15,6 +15,7 @@ fn main() -> u8 {
     check("one chain, kept", "a ".repeat(15 * copies), languages.czech(30 * copies), given_up: 0),
     check("one word", "é".repeat(15 * copies) + "?", languages.french(), given_up: 1),
     check("one address", "http://a" + ".b?".repeat(5 * copies) + "c", tight, given_up: 0),
+    check("an address's tail", "a.fr/" + "–«)".repeat(5 * copies), tight, given_up: 0),
     check("only marks", "a" + "[.".repeat(5 * copies), languages.french(), given_up: 0),
     check("almost paths", "(.a.b (~a([%a".repeat(copies), languages.french(), given_up: 0),
     check("words that would merge", "a b ".repeat(5 * copies), tight, given_up: 10 * copies - 1),
