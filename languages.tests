@@ -36,6 +36,18 @@ test "French adds no space to an address that has a dash, a symbol or a lone bra
   expect in_french("Voir {address} ici") == "Voir {address} ici"
 }
 
+test "French adds no space to an address that has no name before its query" {
+  address = each(
+    "magnet:?xt=urn:btih:c12f",
+    "mailto:?subject=Salut",
+    "data:;base64,AAAA",
+    "192.168.1.1:8080?debug",
+    "[::1]:80?a=b",
+  )
+
+  expect in_french("Voir {address} ici") == "Voir {address} ici"
+}
+
 test "German" {
   expect shown("Das sind z. B. 5 km, d. h. viel (S. 7) !", german())
     == "Das sind z.^B. 5~km, d.^h. viel (S.~7)!"

@@ -39,6 +39,11 @@ test "no rule reaches into a clock time or an address" {
     == "(^10:30^,^ann@a.fr^)^http://a.fr/?b=c^!"
 }
 
+test "no rule cuts an underscore off the start of an address" {
+  address = each("_ann@a.fr", "_build/a.txt", "__pycache__/")
+  expect shown(address, [everywhere(:narrow)]) == address
+}
+
 test "the higher priority wins, wherever it's listed" {
   expect shown("10 kg", [unit(:narrow, 2), unit(:unbreakable, 1)]) == "10^kg"
   expect shown("10 kg", [unit(:narrow, -2), unit(:unbreakable, -1)]) == "10~kg"
