@@ -51,9 +51,11 @@ fn Dice.network_address(edit self) -> Text {
 }
 
 fn Dice.web_address(edit self) -> Text {
-  start = match @below(3) {
+  start = match @below(5) {
     0 => @domain()
     1 => "{@pick("http https git+ssh")}://{@pick("∅ ann:pw@")}{@domain()}"
+    2 => "{@ipv4()}{@pick("∅ :8080")}"
+    3 => "[{@ipv6()}]:{@below(256)}"
     else => "http://{@network_address()}"
   }
 
@@ -61,24 +63,31 @@ fn Dice.web_address(edit self) -> Text {
   "{start}{path}{@pick("∅ ?a ?q= ?a=1&b[]=2 ?a=b;c ?a=x|y ?t=10:30")}{@pick("∅ # #top #!/a")}"
 }
 
+// It has a scheme, and no host.
+fn Dice.hostless_address(edit self) -> Text {
+  start = "{@pick("magnet mailto data sms urn web+x")}:{@pick("∅ ? ; , + #")}"
+  "{start}{@name()}{@pick("∅ =a:b ,a ?a=1&b=2 ;a!b")}"
+}
+
 fn Dice.email_address(edit self) -> Text {
-  user = "{@name()}{@pick("∅ .lee +news 'Neil _ =x %b")}"
+  user = "{@pick("∅ ∅ _ __")}{@name()}{@pick("∅ .lee +news 'Neil _ =x %b")}"
   "{@pick("∅ ∅ mailto:")}{user}@{@domain()}{@pick("∅ ?subject=Hi")}"
 }
 
 fn Dice.file_address(edit self) -> Text {
   slash = @pick(`/ \`)
-  start = @pick("∅ . .. ../.. ~ ~ann .git C: src {slash}server")
+  start = @pick("∅ . .. ../.. ~ ~ann .git _build __a__ _2027 C: src {slash}server")
   "{start}{slash}{@pick("∅ a.txt .a 10kg a,b a(1).txt *.stet")}{@pick("∅ {slash}")}"
 }
 
-type Sort = clock_time | web | email | network | file
+type Sort = clock_time | web | hostless | email | network | file
 
 fn drawn_address(sort: Sort, rolls: [u8; 32]) -> Text {
   var dice = Dice { rolls }
   match sort {
     :clock_time => dice.clock_time()
     :web => dice.web_address()
+    :hostless => dice.hostless_address()
     :email => dice.email_address()
     :network => dice.network_address()
     :file => dice.file_address()
@@ -155,6 +164,11 @@ test "words with one slash or period aren't so surely an address, and end at a d
   expect spread("et/ou—a") == "et/ou — a"
   expect spread("U.S.—10") == "U.S . — 10"
   expect spread("«oui»/«non»") == "« oui » / « non »"
+}
+
+test "a number, a clock time or an underscore doesn't take in the prose that touches it" {
+  expect spread("1.2.3?Oui 10:30:59.5,puis 2:?Non") == "1.2.3 ? Oui 10:30:59.5 , puis 2 : ? Non"
+  expect spread("_J.R.R. _10 __a__") == "_ J.R.R . _ 10 _ _ a _ _"
 }
 
 test "an address ends with the quotation that it's in" {
