@@ -31,8 +31,10 @@
 - What surely begins an address, as "https://", "a.fr/", "a.fr?q=", "C:\", "~/" and a second slash
   do, goes on to the last letter or digit before a space, or before a "»" that it didn't open. So no
   rule sees a gap in "a.fr/b—then". But "and/or", "/a" and "a.fr" end at a long dash or a symbol.
-- A path may begin with "./", "../", "~/", "~name/", ".name/" or a backslash. One that has spaces is
-  read as several words.
+- A path may begin with "./", "../", "~/", "~name/", ".name/", "_name/" or a backslash, and an
+  e-mail address with "_". A path that has spaces is read as several words.
+- Digits with three periods among them look like an address, as "10.0.0.1" does, even in a sum such
+  as "1.000.000.000". They still match `:number`.
 - A no-break space that came with the text stays if no rule matches its gap, even in a run that's
   over the limit. It counts toward that run's length, unless it's at the run's start or end.
 - A bond that a rule inserted is released like any other, so a very long word before a French "?"

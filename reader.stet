@@ -50,6 +50,8 @@ type Stage =
   | dot          // As in "./a" or ".git/config".
   | dots         // As in "../a".
   | tilde        // As in "~/a" or "~ann/a".
+  | underscore   // As in "_build/a" or "_ann@a.fr".
+  | underscores  // As in "__pycache__/".
   | in_brackets  // This and the rest are the parts of "[fe80::1%eth0]:80".
   | in_zone
   | after_brackets
@@ -65,20 +67,22 @@ pub type Reader {
   previous: Role = :other,
   follows_colon: Bool = false,
   amount: Amount = :neither,
-  needs_slash: Bool = false,  // ".git/config" is a path, but ".Next" is a period and a word.
+  // It needs a slash or an @. ".git/config" is a path, but ".Next" is a period and a word.
+  is_tentative: Bool = false,
   has_letter: Bool = false,
   has_separator: Bool = false,
   is_address: Bool = false,
   // "and/or" and "U.S." only look like addresses. "a.fr/", "~/" and "a.fr?q=" surely begin one, so
   // any character may be inside it.
   is_sure: Bool = false,
+  periods: Int = 0,  // Three of them between digits make an address, as in "10.0.0.1".
   open_brackets: Int = 0,
   has_open_quote: Bool = false,
 }
 
 pub fn Reader.new() -> Reader { Reader {} }
 
-pub fn Reader.can_end(self) -> Bool { @is_whole and not @needs_slash and @amount != :with_unit }
+pub fn Reader.can_end(self) -> Bool { @is_whole and not @is_tentative and @amount != :with_unit }
 
 // Reads one more character, or returns none if the token can't have it.
 pub fn Reader.after(self, c: Char) -> Reader? {
@@ -91,7 +95,10 @@ pub fn Reader.after(self, c: Char) -> Reader? {
     :colon if c == ':' => Reader { follows_colon: true }.after_compound(c)
     :dot if c == '.' => Reader { stage: :dots }
     :dot | :dots | :tilde if role_of(c) == :slash => Reader { is_sure: true }.after_compound(c)
-    :dot | :tilde if role_of(c) == :letter => Reader { needs_slash: true }.after_compound(c)
+    :dot | :tilde if role_of(c) == :letter => Reader { is_tentative: true }.after_compound(c)
+    :underscore if c == '_' => Reader { stage: :underscores }
+    :underscore | :underscores if role_of(c) is :letter | :digit =>
+      Reader { is_tentative: true }.after_compound(c)
     :in_brackets if c.to_digit(16) is not none or c is ':' | '.' => Reader { stage: :in_brackets }
     :in_brackets if c == '%' => Reader { stage: :in_zone }
     :in_zone if role_of(c) is :letter | :digit | :connector or c == '.' => Reader {
@@ -99,7 +106,7 @@ pub fn Reader.after(self, c: Char) -> Reader? {
     }
     :in_brackets | :in_zone if c == ']' => Reader { stage: :after_brackets }
     :after_brackets if c == ':' => Reader { stage: :before_port }
-    :before_port if c.is_digit() => Reader {}.after_compound(c)
+    :before_port if c.is_digit() => Reader { is_address: true }.after_compound(c)
     else => none
   }
 }
@@ -113,6 +120,7 @@ fn first(c: Char) -> Reader? {
         ':' => :colon
         '.' => :dot
         '~' => :tilde
+        '_' => :underscore
         '[' => :in_brackets
         else => :mark
       },
@@ -136,24 +144,29 @@ fn Reader.after_compound(self, c: Char) -> Reader? {
     :letter | :digit => {
       if @previous == :comma and role == :letter and not @is_address { return none }
       next.has_letter = @has_letter or role == :letter
-      next.is_address = @is_address or (next.has_letter and @has_separator)
+      next.is_address = @is_address or (next.has_letter and @has_separator) or @periods >= 3
       next.is_whole = true
     }
     :slash => {
-      next.is_sure = @is_sure or @is_address or @needs_slash or @follows_colon
+      next.is_sure = @is_sure or @is_address or @is_tentative or @follows_colon
       next.is_address = true
-      next.needs_slash = false
+      next.is_tentative = false
       next.is_whole = true
     }
     :invisible => next.is_whole = @is_whole
     :separator => {
       next.has_separator = true
+      if c == '.' { next.periods += 1 }
+      if c == '@' { next.is_tentative = false }
       next.is_whole = @follows_colon and c == ':'  // As in "2001:db8::".
     }
     :connector => if @is_address and c is '=' | '#' {
       next.is_sure = true
       next.is_whole = true
     }
+    // A scheme needs no host, as in "magnet:?xt=a" or "data:,a".
+    :comma | :query if @follows_colon and @has_letter and c is '?' | ';' | ',' =>
+      next.is_address = true
     :comma => if @previous != :digit and not @is_address { return none }
     :opening | :closing | :query if not @is_address => return none
     :opening => next.open_brackets += 1
