@@ -37,4 +37,8 @@ test "a list has words, marks and abbreviations" {
   expect not ends_with(list, each("KG", "kgs", "k g", "Dr", ".", "C", "a"))
 }
 
+test "a listed word matches when only some of its accents are composed" {
+  expect ends_with(:listed(Phrases("Vi\u{1ec7}t")), "Vi\u{ea}\u{323}t")
+}
+
 test "an empty list matches nothing" { expect not ends_with(:listed(Phrases(each("", " "))), "a") }
