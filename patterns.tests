@@ -41,4 +41,34 @@ test "a listed word matches when only some of its accents are composed" {
   expect ends_with(:listed(Phrases("Vi\u{1ec7}t")), "Vi\u{ea}\u{323}t")
 }
 
+// The ways to encode one character, which Unicode says are all the same text.
+const spellings: List<List<Text>> = [
+  ["\u{e9}", "e\u{301}"],
+  ["\u{1ec7}", "\u{ea}\u{323}", "\u{1eb9}\u{302}", "e\u{323}\u{302}", "e\u{302}\u{323}"],
+  ["\u{c5}", "A\u{30a}", "\u{212b}"],
+  ["K", "\u{212a}"],
+  ["\u{ac01}", "\u{ac00}\u{11a8}", "\u{1100}\u{1161}\u{11a8}"],
+  ["°"],
+]
+
+fn spelled(characters: [u8], ways: [u8; 3]) -> Text {
+  List
+    .filled_by(characters.size, at => {
+      options = spellings[Int(characters[at]) % spellings.size]
+      copy options[Int(ways[at]) % options.size]
+    })
+    .join("")
+}
+
+test "a phrase matches however it's encoded, in the list and in the text" (
+  characters: [u8; 3],
+  in_list: [u8; 3],
+  in_text: [u8; 3],
+) {
+  period = each("", ".")
+  list = Pattern.listed(Phrases(spelled(characters, in_list) + period))
+  text = spelled(characters, in_text) + period
+  expect ends_with(list, text) and starts_with(list, text)
+}
+
 test "an empty list matches nothing" { expect not ends_with(:listed(Phrases(each("", " "))), "a") }
