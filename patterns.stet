@@ -17,7 +17,7 @@ pub type Pattern =
 
 pub type Side = left | right
 
-// Each phrase is kept as its tokens with a space between them, so "Dr." is "Dr .".
+// Each phrase is kept as its tokens with a space between them, so "Dr." is "Dr .", and in NFC.
 pub type Phrases { keys: Set<Text> = Set(), most_tokens: Size = 0 }
 
 Phrases is Equal
@@ -26,18 +26,16 @@ Phrases is Equal
 internal fn Phrases.new(list: Str) -> Phrases {
   var phrases = Phrases {}
   for phrase in unicode.words(list) {
-    phrases.add(phrase)
-    phrases.add(unicode.nfc(phrase))
-    phrases.add(unicode.nfd(phrase))
+    parts = tokens.texts(phrase)
+    phrases.keys.add(unicode.nfc(parts.join(" ")))
+    phrases.most_tokens = max(phrases.most_tokens, parts.size)
   }
 
   phrases
 }
 
-fn Phrases.add(edit self, phrase: Str) {
-  parts = tokens.texts(phrase)
-  @keys.add(parts.join(" "))
-  @most_tokens = max(@most_tokens, parts.size)
+fn Phrases.has(self, key: Str) -> Bool {
+  if key.is_ascii() { @keys.has(key) } else { @keys.has(unicode.nfc(key)) }
 }
 
 // `nearby` is all the tokens on that side of the gap, in the order of the text.
@@ -50,7 +48,7 @@ internal fn Pattern.matches(self, side: Side, nearby: [Token]) -> Bool {
     :short_word(most) => token.kind == :word and tokens.length(token.text) <= most
     :initial => nearest(side, nearby, 2) is [letters, period] and is_initial(letters, period)
     :number => token.kind == :number
-    :listed(phrases) => phrases.keys.has(token.text) or phrases.has_longer(side, nearby)
+    :listed(phrases) => phrases.has(token.text) or phrases.has_longer(side, nearby)
   }
 }
 
@@ -63,7 +61,7 @@ fn nearest(side: Side, nearby: [Token], count: Size) -> [Token] {
 
 fn Phrases.has_longer(self, side: Side, nearby: [Token]) -> Bool {
   for count in 2..=min(@most_tokens, nearby.size) {
-    if @keys.has(nearest(side, nearby, count).map(token => token.text).join(" ")) { return true }
+    if @has(nearest(side, nearby, count).map(token => token.text).join(" ")) { return true }
   }
 
   false
