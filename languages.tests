@@ -17,6 +17,7 @@ test in_french {
   "Quoi? Non ! Si; voici: rien"           => "Quoi^? Non^! Si^; voici~: rien"
   "«Vraiment ? !» dit M. Roux(?)"         => "«~Vraiment^?!~» dit M.~Roux(?)"
   "J.-P. Sartre a 50% et 3,5 € , n° 4"    => "J.-P.~Sartre a 50^% et 3,5~€, n°~4"
+  "Un roman d'A. Camus, et l’art. 5"      => "Un roman d'A.~Camus, et l’art.~5"
   "Rendez-vous à 10:30 ou 10h30?"         => "Rendez-vous à~10:30 ou 10h30^?"
   "Voir https://a.fr/b?c=d;e! Ou a@b.fr?" => "Voir https://a.fr/b?c=d;e^! Ou a@b.fr^?"
   "Ping ::1 ou fe80::1"                   => "Ping ::1 ou fe80::1"
