@@ -49,6 +49,19 @@ test "French adds no space to an address that has no name before its query" {
   expect in_french("Voir {address} ici") == "Voir {address} ici"
 }
 
+test "an elided word before an initial or a reference doesn't change the spaces after it" {
+  phrase = each("A. Camus", "É. Zola", "H. G. Wells", "A.-M. Roux", "A.M. Roux", "art. 5")
+  elided = if phrase == "art. 5" { each("l", "L") } else { each("d", "qu", "Lorsqu") }
+  start = "{elided}{each("'", "’")}"
+  expect in_french(phrase).has('~')
+  expect in_french(start + phrase) == start + in_french(phrase)
+}
+
+test "the end of a contraction isn't an initial" {
+  text = each("We DON'T. Then", "It's Ann's. Then")
+  expect in_english(text) == text
+}
+
 test "German" {
   expect shown("Das sind z. B. 5 km, d. h. viel (S. 7) !", german())
     == "Das sind z.^B. 5~km, d.^h. viel (S.~7)!"
