@@ -53,7 +53,7 @@ pub fn french(limit: Size = default_limit) -> Profile {
       inserts: true,
     },
     titles("M. MM. Mme Mmes Mlle Me Dr Pr"),
-    references("p. n° N° art. fig. chap. vol."),
+    references("p. n° N° art. l'art. l’art. L'art. L’art. fig. chap. vol."),
     short_words("à À y Y"),
   ]
 

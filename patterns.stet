@@ -11,7 +11,7 @@ pub type Pattern =
   | word              // It begins with a letter.
   | capitalized       // A word that begins with a capital.
   | short_word(Size)  // A word of at most this many characters.
-  | initial           // A lone capital and its period: "J.", or the last of "J.R.R." or "J.-P."
+  | initial           // A lone capital and its period: "J.", or the last of "J.-P." or "d'A."
   | number            // Such as "10", "3,14" or "5-10", but not a clock time.
   | listed(Phrases)   // `one_of` makes this.
 
@@ -71,6 +71,12 @@ fn is_initial(letters: Token, period: Token) -> Bool {
   if period.text != "." or letters.kind != :word { return false }
 
   (whole, after_period) = letters.text.cut_last('.')
-  last = (after_period else whole).trim_prefix("-")
+  last = without_elision((after_period else whole).trim_prefix("-"))
   tokens.length(last) == 1 and is_capitalized(last)
+}
+
+// Takes off an elided word, as in "d'A" or "Qu’A". It ends in a small letter, unlike "DON'T".
+fn without_elision(word: Str) -> Str {
+  (elided, rest) = word.cut_text(if word.contains("’") { "’" } else { "'" })
+  if elided.char_list().last() is some(c) and unicode.is_lower(c) { rest else word } else { word }
 }
