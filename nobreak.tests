@@ -65,6 +65,11 @@ test "a space stays if removing it would make another word, number, time or addr
   expect shown(text, [everywhere(:absent)]) == text
 }
 
+test "Burmese words and Roman numerals are neither run together nor cut" {
+  text = each("ကာ ကာ", "Louis ⅩⅣ")
+  expect shown(text, [everywhere(each(:absent, :ordinary))]) == text
+}
+
 test "a space that had to stay is listed" {
   rule = Rule { name: "period", right: one_of("."), spacing: :absent, priority: 0 }
   result = respace("Café . Use .NET .", Profile { rules: [rule], limit: 100 })
