@@ -66,6 +66,16 @@ test "what a reader sees as one character is never cut" {
   expect cut("\u{600}12") == "\u{600}12"
 }
 
+test "every letter, mark and numeral of Unicode is part of the word that it's in" {
+  ranges = unicode.category_ranges(each("L", "M", "N")) else panic("no such category")
+  for range in ranges.chunks(2) {
+    for code in range[0]..=range[1] {
+      c = Char.of(u32(code)) else panic("not a character")
+      expect texts("a{c} a{c}a") == ["a{c}", "a{c}a"]
+    }
+  }
+}
+
 test "each token has its kind" {
   expect split("été 3,14 5-10 ½ 10:30 10h30 ?").tokens.map(token => token.kind)
     == [:word, :number, :number, :number, :other, :other, :other]
