@@ -33,6 +33,8 @@ pub fn role_of(first: Char) -> Role {
     c if unicode.is_letter(c) => :letter
     c => match unicode.category(c) {
       :decimal_number | :other_number => :digit
+      // Some vowel signs, as in Burmese, aren't part of the character before them.
+      :spacing_mark | :letter_number => :letter
       // A few of these can be seen, such as the Arabic number sign, which joins the digit after it.
       :format => if unicode.is_default_ignorable(c) { :invisible } else { :letter }
       else => :other
