@@ -48,7 +48,7 @@ internal fn Pattern.matches(self, side: Side, nearby: [Token]) -> Bool {
     :short_word(most) => token.kind == :word and tokens.length(token.text) <= most
     :initial => nearest(side, nearby, 2) is [letters, period] and is_initial(letters, period)
     :number => token.kind == :number
-    :listed(phrases) => phrases.has(token.text) or phrases.has_longer(side, nearby)
+    :listed(phrases) => phrases.has_nearest(side, nearby)
   }
 }
 
@@ -59,9 +59,14 @@ fn nearest(side: Side, nearby: [Token], count: Size) -> [Token] {
   }
 }
 
-fn Phrases.has_longer(self, side: Side, nearby: [Token]) -> Bool {
-  for count in 2..=min(@most_tokens, nearby.size) {
-    if @has(nearest(side, nearby, count).map(token => token.text).join(" ")) { return true }
+fn Phrases.has_nearest(self, side: Side, nearby: [Token]) -> Bool {
+  for count in 1..=min(@most_tokens, nearby.size) {
+    is_listed = match nearest(side, nearby, count) {
+      [token] => @has(token.text)  // This saves making a copy of it.
+      several => @has(several.map(token => token.text).join(" "))
+    }
+
+    if is_listed { return true }
   }
 
   false
