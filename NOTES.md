@@ -6,9 +6,22 @@
   up", so such a weak bond is kept.
 - **Which addresses are meant?** Web, e-mail, network and file addresses. A postal address is
   ordinary text.
-- **Are "9am" and "9h" clock times?** No, they're read as a number and its unit, like "9kg". No
-  language profile adds a space there, but a caller's rule that inserts one would. "9:30am" and
-  "9h30" are clock times.
+- **Are "9am", "10.30am", "9h" and "14 h 30" clock times?** No, they're read as a number and its
+  unit, like "9kg". So the language profiles bond "14" to "h", and a caller's rule that inserts a
+  space would part "9am". Making that a clock time would hide the gap in "9amp" and "9pmol" too.
+  "9:30am" and "9h30" are clock times.
+- **Is a mark at the edge of an address part of it?** Mostly not, since prose looks the same. So
+  French puts a space in "a.fr/Yahoo!", "a!b@c.fr" and "localhost?x=1". A caller's inserting rule
+  could also part "a.fr/id-", "$HOME/bin", "+33@a.fr" or "_dmarc.a.fr". Taking such marks in would
+  cost "Oui!ann@a.fr" its space, and "5 $US/h" its bond.
+- **Should smileys and code be left alone?** They aren't. The language profiles take their marks for
+  punctuation, so "sad :( but" becomes "sad :(but", and in English "a != b" becomes "a!= b".
+- **Should a space be added if its bond doesn't fit?** It is, as an ordinary one. So a very long
+  word or address before a French "?" gets a space that a line can break at, where it had none.
+  The other way is to leave the two touching.
+- **Is a number or an initial seen at the end of a longer word?** Only an initial after a period or
+  an elided word, as in "J.-P." and "d'A.". So "m=10 kg" and "J-P. Sartre" get no bond, and nor does
+  "type-A. Then".
 - **May a line break at a narrow space?** No. It's the one that French puts before "?", so it's a
   bond like any other.
 - **What if two rules have the same priority?** The one that's listed first wins.
@@ -23,8 +36,9 @@
 7. Every bond that's given up is listed.
 
 ## Other rules that a user would notice
-- A period, colon, slash, hyphen or apostrophe with letters or digits touching both sides is part of
-  a word or an address, so no rule sees a gap in "note:this", "end.Next" or "and/or".
+- A period, colon, slash, hyphen, apostrophe or any of "@_+&=#%~*" with letters or digits touching
+  both sides is part of a word or an address, so no rule sees a gap in "note:this", "end.Next",
+  "and/or" or "10%-20".
 - Once a word looks like an address, so is a "?", "!", ";" or "," inside it. A mark or a symbol at
   its end isn't part of it, and is spaced like any other, unless it's a slash, a backslash, "=",
   "#", "::", or closes a bracket or a "«" that the address opened.
@@ -37,11 +51,9 @@
   as "1.000.000.000". They still match `:number`.
 - A no-break space that came with the text stays if no rule matches its gap, even in a run that's
   over the limit. It counts toward that run's length, unless it's at the run's start or end.
-- A bond that a rule inserted is released like any other, so a very long word before a French "?"
-  gets an ordinary space after it.
 - A line break between "10" and "kg" stays, and isn't listed as a bond that was given up.
 - A letter with its accents, or an emoji, counts as one character, and a soft hyphen as none. A
-  hyphen doesn't end a run.
+  hyphen or a zero-width space doesn't end a run.
 - If several removals would together make one token, as in "10 : 30", all of those spaces stay.
 - Of bonds with equal priority, the earlier is kept.
 - A lone capital that ends a sentence, as in "plan B. Then", is taken for an initial.
