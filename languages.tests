@@ -62,6 +62,26 @@ test "the end of a contraction isn't an initial" {
   expect in_english(text) == text
 }
 
+test "smileys and != aren't run into the words around them" {
+  text = "sad :( but fine ;) ok :-( no ;-) yes :-) x != y"
+  for profile in [english(), german(), czech(), polish()] {
+    expect nobreak.respace(text, profile) == nobreak.Respaced { text, given_up: [] }
+  }
+}
+
+test "punctuation near a smiley is still spaced" {
+  expect in_french("triste :( mais bon ;) et x != z, super:) Oui?")
+    == "triste :( mais bon ;) et x != z, super:) Oui^?"
+  expect in_english("( fine :) , thanks ) one ; two !") == "(fine :), thanks) one; two!"
+}
+
+test "a space stays, and is listed, if removing it would make a smiley" {
+  result = nobreak.respace("(b; )", english())
+  expect result.text == "(b; )"
+  expect result.given_up.map(bond => "{bond.left}|{bond.right}|{bond.rule}|{bond.reason.name}")
+    == ["(b;|)|closing parenthesis|would_merge"]
+}
+
 test "German" {
   expect shown("Das sind z. B. 5 km, d. h. viel (S. 7) !", german())
     == "Das sind z.^B. 5~km, d.^h. viel (S.~7)!"
