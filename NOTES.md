@@ -14,8 +14,6 @@
   French puts a space in "a.fr/Yahoo!", "a!b@c.fr" and "localhost?x=1". A caller's inserting rule
   could also part "a.fr/id-", "$HOME/bin", "+33@a.fr" or "_dmarc.a.fr". Taking such marks in would
   cost "Oui!ann@a.fr" its space, and "5 $US/h" its bond.
-- **Should smileys and code be left alone?** They aren't. The language profiles take their marks for
-  punctuation, so "sad :( but" becomes "sad :(but", and in English "a != b" becomes "a!= b".
 - **Should a space be added if its bond doesn't fit?** It is, as an ordinary one. So a very long
   word or address before a French "?" gets a space that a line can break at, where it had none.
   The other way is to leave the two touching.
@@ -34,6 +32,8 @@
 5. Nothing is glued into a run that's longer than my limit.
 6. A bond is released only if it's the weakest in a run that would be too long.
 7. Every bond that's given up is listed.
+8. My `:)` `:(` `;)` `:-)` `:-(` `;-)` and `!=` come out whole, and the language profiles never
+   remove the space between one of them and a word.
 
 ## Other rules that a user would notice
 - A period, colon, slash, hyphen, apostrophe or any of "@_+&=#%~*" with letters or digits touching
@@ -49,6 +49,8 @@
   e-mail address with "_". A path that has spaces is read as several words.
 - Digits with three periods among them look like an address, as "10.0.0.1" does, even in a sum such
   as "1.000.000.000". They still match `:number`.
+- What's inside an address is never one of the seven marks of rule 8. That goes for an address's
+  final "=" or "::" too, so "a.fr!=" is one token, and "fe80::(" and "well::(" end in a parenthesis.
 - A no-break space that came with the text stays if no rule matches its gap, even in a run that's
   over the limit. It counts toward that run's length, unless it's at the run's start or end.
 - A line break between "10" and "kg" stays, and isn't listed as a bond that was given up.

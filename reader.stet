@@ -45,10 +45,15 @@ pub fn role_of(first: Char) -> Role {
 // What has been read so far.
 type Stage =
   | nothing
-  | mark         // One character that's a token by itself.
-  | compound     // Letters and digits, with the marks that join them, as in "ann@example.com".
+  | mark      // A whole token, which is one character, a smiley or "!=".
+  | compound  // Letters and digits, with the marks that join them, as in "ann@example.com".
+  // These may turn out to be a smiley or "!=".
+  | colon     // As in ":)". It may also begin an address, as in "::1".
+  | colon_hyphen
+  | semicolon
+  | semicolon_hyphen
+  | exclamation
   // The rest begin with punctuation, and may turn out to be an address.
-  | colon        // As in "::1".
   | dot          // As in "./a" or ".git/config".
   | dots         // As in "../a".
   | tilde        // As in "~/a" or "~ann/a".
@@ -94,6 +99,11 @@ pub fn Reader.after(self, c: Char) -> Reader? {
   match @stage {
     :nothing => first(c)
     :compound => @after_compound(c)
+    :colon if c == '-' => Reader { stage: :colon_hyphen }
+    :semicolon if c == '-' => Reader { stage: :semicolon_hyphen }
+    :colon | :colon_hyphen if c is ')' | '(' => Reader { stage: :mark, is_whole: true }
+    :semicolon | :semicolon_hyphen if c == ')' => Reader { stage: :mark, is_whole: true }
+    :exclamation if c == '=' => Reader { stage: :mark, is_whole: true }
     :colon if c == ':' => Reader { follows_colon: true }.after_compound(c)
     :dot if c == '.' => Reader { stage: :dots }
     :dot | :dots | :tilde if role_of(c) == :slash => Reader { is_sure: true }.after_compound(c)
@@ -120,6 +130,8 @@ fn first(c: Char) -> Reader? {
     else => Reader {
       stage: match c {
         ':' => :colon
+        ';' => :semicolon
+        '!' => :exclamation
         '.' => :dot
         '~' => :tilde
         '_' => :underscore

@@ -18,6 +18,8 @@ fn main() -> u8 {
     check("an address's tail", "a.fr/" + "–«)".repeat(5 * copies), tight, given_up: 0),
     check("only marks", "a" + "[.".repeat(5 * copies), languages.french(), given_up: 0),
     check("almost paths", "(.a.b (~a([%a".repeat(copies), languages.french(), given_up: 0),
+    check("smileys", "a :( b:-) ;- != ".repeat(copies), languages.french(), given_up: 0),
+    check("almost smileys", ": - ) ".repeat(copies), tight, given_up: 2 * copies),
     check("underscores", "_".repeat(15 * copies) + "a", languages.french(), given_up: 0),
     check("words that would merge", "a b ".repeat(5 * copies), tight, given_up: 10 * copies - 1),
   ]
