@@ -57,6 +57,13 @@ test "an elided word before an initial or a reference doesn't change the spaces 
   expect in_french(start + phrase) == start + in_french(phrase)
 }
 
+test "capitals that are joined by hyphens are an initial, but the end of a word isn't" {
+  result = nobreak.respace("J-P. Sartre, J-M-G. Le Clézio et d'A-M. Roux", french())
+  expect visible(result.text) == "J-P.~Sartre, J-M-G.~Le Clézio et d'A-M.~Roux"
+  expect result.given_up == []
+  expect in_english("type-A. Then US-A. Then") == "type-A. Then US-A. Then"
+}
+
 test "the end of a contraction isn't an initial" {
   text = each("We DON'T. Then", "It's Ann's. Then")
   expect in_english(text) == text
