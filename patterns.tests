@@ -30,6 +30,37 @@ test "an initial is a lone capital and a period" {
   expect not ends_with(:initial, each("J", "j.", "USA.", "end.", "1.", ".", "J,", "type-A."))
 }
 
+type Hyphen = plain | typographic | no_break
+
+// One of an initial's capitals, and what joins it to the one before.
+data Capital { letter: u8, hyphen: Hyphen, follows_period: Bool }
+type Capitals = List<Capital> where it.size <= 4
+
+fn Hyphen.text(self) -> Str { ["-", "\u{2010}", "\u{2011}"][Int(self)] }
+
+fn Capital.text(self) -> Str { ["J", "É", "E\u{301}", "Ж"][Int(@letter) % 4] }
+
+test "any capitals that are joined by hyphens are an initial" (first: Capital, rest: Capitals) {
+  var initial = "{each("", "d'", "Qu’")}{first.text()}"
+  for capital in rest {
+    if capital.follows_period { initial.add(".") }
+    initial.add("{capital.hyphen.text()}{capital.text()}")
+  }
+
+  expect ends_with(:initial, "by {initial}.") and starts_with(:initial, "{initial}. Smith")
+  expect not ends_with(:initial, initial)
+}
+
+test "they aren't if any part is something else" (before: Capitals, after: Capitals) {
+  var word = copy each("", "d'")
+  for capital in before { word.add("{capital.text()}{capital.hyphen.text()}") }
+
+  word.add(each("type", "US", "Jo", "j", "2", "A4", "A/B"))
+  for capital in after { word.add("{capital.hyphen.text()}{capital.text()}") }
+
+  expect not ends_with(:initial, "{word}.") and not starts_with(:initial, "{word}.")
+}
+
 test "a list has words, marks and abbreviations" {
   list = Pattern.listed(Phrases("kg % Dr. °C à"))
   phrase = each("kg", "%", "Dr.", "°C", "à", "a\u{300}")
