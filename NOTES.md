@@ -18,8 +18,7 @@
   word or address before a French "?" gets a space that a line can break at, where it had none.
   The other way is to leave the two touching.
 - **Is a number or an initial seen at the end of a longer word?** Only an initial after a period or
-  an elided word, as in "J.-P." and "d'A.". So "m=10 kg" and "J-P. Sartre" get no bond, and nor does
-  "type-A. Then".
+  an elided word, as in "J.-P." and "d'A.". So "m=10 kg" gets no bond.
 - **May a line break at a narrow space?** No. It's the one that French puts before "?", so it's a
   bond like any other.
 - **What if two rules have the same priority?** The one that's listed first wins.
@@ -58,5 +57,7 @@
   hyphen or a zero-width space doesn't end a run.
 - If several removals would together make one token, as in "10 : 30", all of those spaces stay.
 - Of bonds with equal priority, the earlier is kept.
+- Single capitals joined by hyphens, with a period after the last, are an initial, also after an
+  elided word, as in "d'A-M.". "type-A." and "US-A." aren't. U+2010 and U+2011 are hyphens too.
 - A lone capital that ends a sentence, as in "plan B. Then", is taken for an initial.
 - The language profiles only add a space for French punctuation and "%", so "10kg" stays as it is.

@@ -11,7 +11,7 @@ pub type Pattern =
   | word              // It begins with a letter.
   | capitalized       // A word that begins with a capital.
   | short_word(Size)  // A word of at most this many characters.
-  | initial           // A lone capital and its period: "J.", or the last of "J.-P." or "d'A."
+  | initial           // Lone capitals and a period: "J.", "J-P.", or the end of "J.-P." or "d'A."
   | number            // Such as "10", "3,14" or "5-10", but not a clock time.
   | listed(Phrases)   // `one_of` makes this.
 
@@ -76,9 +76,13 @@ fn is_initial(letters: Token, period: Token) -> Bool {
   if period.text != "." or letters.kind != :word { return false }
 
   (whole, after_period) = letters.text.cut_last('.')
-  last = without_elision((after_period else whole).trim_prefix("-"))
-  tokens.length(last) == 1 and is_capitalized(last)
+  last = with_plain_hyphens(after_period else whole)
+  without_elision(last.trim_prefix("-"))
+    .split('-')
+    .all(letter => tokens.length(letter) == 1 and is_capitalized(letter))
 }
+
+fn with_plain_hyphens(word: Str) -> Text { word.replace("\u{2010}", "-").replace("\u{2011}", "-") }
 
 // Takes off an elided word, as in "d'A" or "Qu’A". It ends in a small letter, unlike "DON'T".
 fn without_elision(word: Str) -> Str {
