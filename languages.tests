@@ -89,6 +89,19 @@ test "a space stays, and is listed, if removing it would make a smiley" {
     == ["(b;|)|closing parenthesis|would_merge"]
 }
 
+test "French keeps the minutes with their hour" {
+  result = nobreak.respace("à 14 h 30, en 9 h 05 min, 14h 30, 14h30 ou 14:30", french())
+  expect visible(result.text) == "à~14~h~30, en 9~h~05~min, 14h~30, 14h30 ou 14:30"
+  expect result.given_up == []
+}
+
+test "minutes that don't fit are listed" {
+  result = nobreak.respace("14 h 30", french(6))
+  expect visible(result.text) == "14~h 30"
+  expect result.given_up.map(bond => "{bond.left}|{bond.right}|{bond.reason.name}")
+    == ["h|30|too_long"]
+}
+
 test "German" {
   expect shown("Das sind z. B. 5 km, d. h. viel (S. 7) !", german())
     == "Das sind z.^B. 5~km, d.^h. viel (S.~7)!"
