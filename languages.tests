@@ -102,6 +102,25 @@ test "minutes that don't fit are listed" {
     == ["h|30|too_long"]
 }
 
+test "no line breaks inside a French time, and none gains a space" (hours: u8, minutes: u8) {
+  (hour, minute) = (hours % 24, (minutes % 60).zero_pad(2))
+  before = each("", " ", "  ", "\u{a0}", "\u{202f}")
+  after = each("", " ", "  ", "\u{a0}", "\u{202f}")
+
+  // "h30" is one word, and no unit.
+  if after.is_empty() and not before.is_empty() { return }
+
+  bonded = "{hour}{"~".repeat(min(before.size, 1))}h{"~".repeat(min(after.size, 1))}{minute}"
+  expect in_french("vers {hour}{before}h{after}{minute}.") == "vers {bonded}."
+}
+
+test "the minutes hold as firmly as a unit, and only in French and after h" {
+  expect shown("à 14 h 30", french(7)) == "à 14~h~30"
+  expect shown("h 30 kg", french(5)) == "h~30 kg"
+  expect in_french("2 h plus tard, 5 m 30, 9 km/h 30") == "2~h plus tard, 5~m 30, 9~km/h 30"
+  expect shown("14 h 30", each(english(), german(), czech(), polish())) == "14~h 30"
+}
+
 test "German" {
   expect shown("Das sind z. B. 5 km, d. h. viel (S. 7) !", german())
     == "Das sind z.^B. 5~km, d.^h. viel (S.~7)!"
