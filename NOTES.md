@@ -60,4 +60,6 @@
 - Single capitals joined by hyphens, with a period after the last, are an initial, also after an
   elided word, as in "d'A-M.". "type-A." and "US-A." aren't. U+2010 and U+2011 are hyphens too.
 - A lone capital that ends a sentence, as in "plan B. Then", is taken for an initial.
+- French keeps "h" with a number that follows it, at a unit's priority, so "14 h 30" is one run.
+  "14 h30" gets no bond, since "h30" is one word.
 - The language profiles only add a space for French punctuation and "%", so "10kg" stays as it is.

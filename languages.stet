@@ -52,6 +52,7 @@ pub fn french(limit: Size = default_limit) -> Profile {
       priority: number_priority,
       inserts: true,
     },
+    bond("minutes", one_of("h"), :number, number_priority),
     titles("M. MM. Mme Mmes Mlle Me Dr Pr"),
     references("p. n° N° art. l'art. l’art. L'art. L’art. fig. chap. vol."),
     short_words("à À y Y"),
