@@ -1,27 +1,7 @@
 # Notes
 
 ## Open questions about the spec
-- **Is a weak bond released when that doesn't help?** If the strong bond of a run can't fit even
-  alone, releasing the weak one first gains nothing. The spec lists the bonds that it "had to give
-  up", so such a weak bond is kept.
-- **Which addresses are meant?** Web, e-mail, network and file addresses. A postal address is
-  ordinary text.
-- **Are "9am", "10.30am", "9h" and "14 h 30" clock times?** No, they're read as a number and its
-  unit, like "9kg". So the language profiles bond "14" to "h", and a caller's rule that inserts a
-  space would part "9am". Making that a clock time would hide the gap in "9amp" and "9pmol" too.
-  "9:30am" and "9h30" are clock times.
-- **Is a mark at the edge of an address part of it?** Mostly not, since prose looks the same. So
-  French puts a space in "a.fr/Yahoo!", "a!b@c.fr" and "localhost?x=1". A caller's inserting rule
-  could also part "a.fr/id-", "$HOME/bin", "+33@a.fr" or "_dmarc.a.fr". Taking such marks in would
-  cost "Oui!ann@a.fr" its space, and "5 $US/h" its bond.
-- **Should a space be added if its bond doesn't fit?** It is, as an ordinary one. So a very long
-  word or address before a French "?" gets a space that a line can break at, where it had none.
-  The other way is to leave the two touching.
-- **Is a number or an initial seen at the end of a longer word?** Only an initial after a period or
-  an elided word, as in "J.-P." and "d'A.". So "m=10 kg" gets no bond.
-- **May a line break at a narrow space?** No. It's the one that French puts before "?", so it's a
-  bond like any other.
-- **What if two rules have the same priority?** The one that's listed first wins.
+None.
 
 ## Rules that must always hold
 1. Only spacing changes. Every other character stays, in order, and so do my line breaks.
@@ -35,6 +15,10 @@
    remove the space between one of them and a word.
 
 ## Other rules that a user would notice
+- The addresses that are left alone are web, e-mail, network and file addresses. A postal address is
+  ordinary text.
+- "9am", "10.30am", "9h" and "14 h 30" are numbers and units, like "9kg", so a caller's rule that
+  inserts a space would part "9am". "9:30am" and "9h30" are clock times.
 - A period, colon, slash, hyphen, apostrophe or any of "@_+&=#%~*" with letters or digits touching
   both sides is part of a word or an address, so no rule sees a gap in "note:this", "end.Next",
   "and/or" or "10%-20".
@@ -44,19 +28,31 @@
 - What surely begins an address, as "https://", "a.fr/", "a.fr?q=", "C:\", "~/" and a second slash
   do, goes on to the last letter or digit before a space, or before a "»" that it didn't open. So no
   rule sees a gap in "a.fr/b—then". But "and/or", "/a" and "a.fr" end at a long dash or a symbol.
-- A path may begin with "./", "../", "~/", "~name/", ".name/", "_name/" or a backslash, and an
-  e-mail address with "_". A path that has spaces is read as several words.
+- A path may begin with "/", "./", "../", "~/", "~name/", ".name/", "_name/" or a backslash, an
+  e-mail address with "_", and a network address with "::" or, if it has a port, "[". A path that
+  has spaces is read as several words.
+- No other mark at an address's edge is part of it. So French puts a space in "a.fr/Yahoo!",
+  "a!b@c.fr" and "localhost?x=1", and a caller's inserting rule can part "a.fr/id-", "$HOME/bin",
+  "+33@a.fr" or "_dmarc.a.fr".
 - Digits with three periods among them look like an address, as "10.0.0.1" does, even in a sum such
   as "1.000.000.000". They still match `:number`.
 - What's inside an address is never one of the seven marks of rule 8. That goes for an address's
   final "=" or "::" too, so "a.fr!=" is one token, and "fe80::(" and "well::(" end in a parenthesis.
+- A line can't break at a narrow space, so it's a bond like any other.
+- An inserted bond that doesn't fit becomes an ordinary space, and is listed. So a very long word
+  before a French "?" gets a space that a line can break at, where it had none.
+- A weak bond is kept if releasing it wouldn't help, as when the strong bond of its run can't fit
+  even alone.
 - A no-break space that came with the text stays if no rule matches its gap, even in a run that's
   over the limit. It counts toward that run's length, unless it's at the run's start or end.
 - A line break between "10" and "kg" stays, and isn't listed as a bond that was given up.
 - A letter with its accents, or an emoji, counts as one character, and a soft hyphen as none. A
   hyphen or a zero-width space doesn't end a run.
 - If several removals would together make one token, as in "10 : 30", all of those spaces stay.
-- Of bonds with equal priority, the earlier is kept.
+- Of rules with equal priority, the first listed wins a gap. Of bonds with equal priority, the
+  earlier is kept.
+- A number isn't seen at the end of a longer word, so "m=10 kg" gets no bond. An initial is only
+  seen there after a period or an elided word, as in "J.-P." and "d'A.".
 - Single capitals joined by hyphens, with a period after the last, are an initial, also after an
   elided word, as in "d'A-M.". "type-A." and "US-A." aren't. U+2010 and U+2011 are hyphens too.
 - A lone capital that ends a sentence, as in "plan B. Then", is taken for an initial.

@@ -121,6 +121,10 @@ test "the minutes hold as firmly as a unit, and only in French and after h" {
   expect shown("14 h 30", each(english(), german(), czech(), polish())) == "14~h 30"
 }
 
+test "a number at the end of a longer word gets no bond" {
+  expect in_english("m=10 kg") == "m=10 kg"
+}
+
 test "German" {
   expect shown("Das sind z. B. 5 km, d. h. viel (S. 7) !", german())
     == "Das sind z.^B. 5~km, d.^h. viel (S.~7)!"

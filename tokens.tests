@@ -16,6 +16,7 @@ test "a period or a tilde is only taken into a path" {
 
 test "a unit is cut off its number" {
   expect cut("10kg 2.5km 1,5l") == "10 kg 2.5 km 1,5 l"
+  expect cut("9am 10.30am 9h") == "9 am 10.30 am 9 h"
   expect cut("A4 H2O 1.x") == "A4 H2O 1.x"
 }
 
