@@ -11,8 +11,8 @@ None.
 5. Nothing is glued into a run that's longer than my limit.
 6. A bond is released only if it's the weakest in a run that would be too long.
 7. Every bond that's given up is listed.
-8. My `:)` `:(` `;)` `:-)` `:-(` `;-)` and `!=` come out whole, and the language profiles never
-   remove the space between one of them and a word.
+8. My `:)` `:(` `;)` `:-)` `:-(` `;-)` and `!=` come out whole, and outside an address the
+   language profiles never remove the space between one of them and a word.
 
 ## Other rules that a user would notice
 - The addresses that are left alone are web, e-mail, network and file addresses. A postal address is

@@ -82,6 +82,11 @@ test "punctuation near a smiley is still spaced" {
   expect in_english("( fine :) , thanks ) one ; two !") == "(fine :), thanks) one; two!"
 }
 
+test "what's written like a smiley is taken for one, and other smileys and code are prose" {
+  expect in_french("dit:(voir") == "dit:(voir"
+  expect in_english("the !important flag ;( no") == "the!important flag;(no"
+}
+
 test "a space stays, and is listed, if removing it would make a smiley" {
   result = nobreak.respace("(b; )", english())
   expect result.text == "(b; )"
