@@ -1,6 +1,5 @@
 // The smileys and "!=", each of which is one mark. The package isn't asked what a mark is.
 
-import arrays
 import nobreak { Pattern, Profile, Rule, Spacing, one_of, respace }
 import unicode
 import nobreak/languages { czech, english, french, german, polish }
@@ -57,7 +56,8 @@ test "no language removes the space between one of them and a word" (
   picks: [u8; 2],
   after: Picks,
 ) {
-  [left, right] = arrays.map(picks, pick => copy words[Int(pick) % words.size])
+  left = words[Int(picks[0]) % words.size]
+  right = words[Int(picks[1]) % words.size]
   for mark in seven {
     text = "{prose(before)} § {left} {mark} {right} § {prose(after)}"
     for profile in profiles {
