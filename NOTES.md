@@ -13,6 +13,11 @@ None.
 7. Every bond that's given up is listed.
 8. My `:)` `:(` `;)` `:-)` `:-(` `;-)` and `!=` come out whole, and outside an address the
    language profiles never remove the space between one of them and a word.
+9. In HTML, my markup, and all that's inside a `code`, `kbd`, `samp`, `pre`, `script`, `style` or
+   `textarea` element, comes out byte for byte and in order. No markup is made or lost.
+10. Text with inline tags gets the spaces that the plain call gives it without them, unless that
+    would make markup or a reference.
+11. Rules 1 to 8 hold for HTML too, as a reader sees it.
 
 ## Other rules that a user would notice
 - The addresses that are left alone are web, e-mail, network and file addresses. A postal address is
@@ -59,3 +64,22 @@ None.
 - French keeps "h" with a number that follows it, at a unit's priority, so "14 h 30" is one run.
   "14 h30" gets no bond, since "h30" is one word.
 - The language profiles only add a space for French punctuation and "%", so "10kg" stays as it is.
+
+In HTML:
+- A tag begins with "<" or "</" and an ASCII letter, and ends at the first ">" outside a quoted
+  attribute value. As in a browser, only a quote that follows an attribute's "=" begins a value.
+- A comment runs from "<!--" to the next "-->", so "<!-->" only begins one. Any other "<!" or "<?"
+  runs to ">". Any other "<" is text.
+- Each of the seven elements of rule 9 ends at the first end tag of its name. One that's never closed
+  takes in the rest of the input, as does an unfinished tag or comment. "<code/>" opens one too.
+- `script`, `style` and `textarea` hold no markup. The other four do, so a "</pre>" inside a comment,
+  a quoted value or one of those three isn't an end tag. The one in "<pre>a<b</pre>" is.
+- A rule may remove the space between a word and a `code`, `kbd` or `samp` element, since that never
+  merges. A tab or a line break inside one counts as a character, and a tag as none.
+- A reference needs its ";", and its name is an ASCII letter and then any letters or digits. So
+  "&copy" is text, and a caller's rule may make it from "& copy", though a browser shows it as "©".
+- "&#128;" to "&#159;" are read as a browser shows them, so "&#156;" is "œ". "&#0;" is no character.
+  "&#9;" and "&#10;" are a tab and a line break.
+- A reference that's read as one symbol is shown as it was written in a listed bond's sides.
+- If several removals would together make markup or a reference, as in "& amp ;", all of those
+  spaces stay. As with any that would merge, that's settled before the limit is looked at.
