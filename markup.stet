@@ -1,0 +1,175 @@
+// Cuts HTML into items: the characters of its text, and the markup among them.
+//
+// The html package isn't used, since it follows a browser where this package has rules of its own,
+// as for "&copy" and "<title>".
+
+import ./references { first_reference }
+
+// What an item is to the rules.
+pub type Sort =
+  | character(Char)  // It's written as itself, or as a reference.
+  | symbol           // A reference that has no character.
+  | inline           // A comment or an inline start tag, which the rules don't see.
+  | inline_end       // An inline end tag, which they don't see either.
+  | code             // A whole `code`, `kbd` or `samp` element.
+  | line_break       // Any other markup, or a whole `pre`, `script`, `style` or `textarea`.
+
+pub data Item { source: Str, sort: Sort }
+
+// What a tag's name makes of it.
+type Role = inline | code | preformatted | raw | other
+
+fn role_of(name: [u8]) -> Role {
+  match name.lower_ascii() {
+    "a" | "abbr" | "b" | "cite" | "del" | "em" | "i" | "ins" | "mark" | "q" | "s" | "small" | "span"
+      | "strong" | "sub" | "sup" | "time" | "u" => :inline
+    "code" | "kbd" | "samp" => :code
+    "pre" => :preformatted
+    "script" | "style" | "textarea" => :raw
+    else => :other
+  }
+}
+
+pub data Items { rest: Str }
+
+pub fn items(html: Str) -> Items { Items { rest: html } }
+
+Items is Iterator {
+  fn next(edit self) -> Item? {
+    var item = try first_part(@rest)
+    if item.sort is :code | :line_break
+        and start_tag_name(@rest) is some(name)
+        and role_of(name) is :code | :preformatted {
+      item.source = @rest[..element_size(@rest, name)]
+    }
+
+    @rest = @rest[item.source.size..]
+    item
+  }
+}
+
+// Returns the first item, but only the start tag of an element that may have markup in it.
+fn first_part(html: Str) -> Item? {
+  if opening_size(html) is not none { return first_markup(html) }
+
+  if first_reference(html) is some(reference) {
+    sort: Sort = if reference.character is some(c) { :character(c) } else { :symbol }
+    return Item { source: html[..reference.size], sort }
+  }
+
+  for c in html.chars {
+    return Item { source: html[..c.utf8_size()], sort: :character(c) }
+  }
+
+  none
+}
+
+// If `html` begins with markup, returns how many bytes it takes to show that.
+fn opening_size(html: [u8]) -> Size? {
+  match html {
+    ['<', '!' | '?', ..] => 2
+    ['<', first, ..] if first.is_letter() => 2
+    ['<', '/', first, ..] if first.is_letter() => 3
+    else => none
+  }
+}
+
+fn first_markup(html: Str) -> Item {
+  if html.starts_with("<!--") {
+    return Item { source: html[..after(html, 4, "-->")], sort: :inline }
+  }
+
+  if html[1] is '!' | '?' {
+    return Item { source: html[..after(html, 2, ">")], sort: :line_break }
+  }
+
+  is_end = html[1] == '/'
+  name = name_at(html, if is_end { 2 } else { 1 })
+  source = html[..tag_end(html, 0)]
+  match role_of(name) {
+    :inline => Item { source, sort: if is_end { :inline_end } else { :inline } }
+    :code if not is_end => Item { source, sort: :code }
+    :raw if not is_end => Item {
+      source: html[..raw_end(html, source.size, name)],
+      sort: :line_break,
+    }
+    else => Item { source, sort: :line_break }
+  }
+}
+
+// Returns where the next `closing` ends. What's never closed takes in the rest.
+fn after(html: [u8], start: Size, closing: [u8]) -> Size {
+  found = html[start..].find_bytes(closing) else return html.size
+  start + found + closing.size
+}
+
+const blanks = ascii_set(" \t\n\u{c}\r")
+const between_attributes = ascii_set(" \t\n\u{c}\r/")
+const ends_tag_name = ascii_set(" \t\n\u{c}\r/>")
+const ends_attribute_name = ascii_set(" \t\n\u{c}\r/>=")
+const ends_bare_value = ascii_set(" \t\n\u{c}\r>")
+
+fn next_in(html: [u8], start: Size, set: AsciiSet) -> Size {
+  start + html[start..].find_in_or_end(set)
+}
+
+fn name_at(html: [u8], start: Size) -> [u8] { html[start..next_in(html, start, ends_tag_name)] }
+
+fn start_tag_name(html: [u8]) -> [u8]? {
+  if html is ['<', first, ..] and first.is_letter() { name_at(html, 1) } else { none }
+}
+
+// Returns where the tag at `start` ends. A quote only begins a value after an attribute's "=", so
+// the one in <a title=it's> doesn't.
+fn tag_end(html: [u8], start: Size) -> Size {
+  var at = next_in(html, start + 2, ends_tag_name)
+  loop {
+    at = html.skip(at, between_attributes)
+    if at == html.size { return at }
+    if html[at] == '>' { return at + 1 }
+
+    at = html.skip(next_in(html, at + 1, ends_attribute_name), blanks)
+    if html.get(at) != '=' { continue }
+
+    at = html.skip(at + 1, blanks)
+    at = if html.get(at) is some('"' | '\'') {
+      after(html, at + 1, html[at..at + 1])
+    } else {
+      next_in(html, at, ends_bare_value)
+    }
+  }
+}
+
+// It looks no further than the name's own size, since a script may be full of "</".
+fn starts_with_end_tag(html: [u8], name: [u8]) -> Bool {
+  html.starts_with("</")
+    and html[2..].starts_with_no_case_ascii(name)
+    and html.get(2 + name.size) is some(next)
+    and ends_tag_name.has(next)
+}
+
+// Returns where an element that holds no markup ends, if its contents begin at `start`.
+fn raw_end(html: [u8], start: Size, name: [u8]) -> Size {
+  for at in start..html.size {
+    if starts_with_end_tag(html[at..], name) { return tag_end(html, at) }
+  }
+
+  html.size
+}
+
+// Returns the size of the element that `html` begins with, which may have markup in it.
+fn element_size(html: Str, name: [u8]) -> Size {
+  end_tag = concat(["</", name, ">"])
+  var size: Size = 0
+  while first_part(html[size..]) is some(part) {
+    size += part.source.size
+
+    // A stray "<", as in "<code>a<b</code>", begins a tag that ends with the end tag.
+    if starts_with_end_tag(part.source, name)
+        or part.source.bytes.ends_with_no_case_ascii(end_tag) {
+      break
+    }
+  }
+
+  size
+}

@@ -1,0 +1,83 @@
+// Shows inline markup in (), an inline end tag in (/), code in [] and a line break in ||.
+fn shown(html: Str) -> Text {
+  items(html)
+    .map(item => match item.sort {
+      :character(c) => "{c}"
+      :symbol => "¤"
+      :inline => "({item.source})"
+      :inline_end => "(/{item.source})"
+      :code => "[{item.source}]"
+      :line_break => "|{item.source}|"
+    })
+    .join("")
+}
+
+const inline_names = "a abbr b cite del em i ins mark q s small span strong sub sup time u"
+
+test "eighteen tags are inline, in either case" {
+  for name in "{inline_names} {inline_names.upper_ascii()}".words() {
+    expect shown("<{name} x>é</{name}>") == "(<{name} x>)é(/</{name}>)"
+  }
+}
+
+test "all other markup is a line break" {
+  markup = each("<p>", "</p>", "<br/>", "<bb>", "<b-x>", "</code>", "</script>", "<!x>", "<?x '>")
+  expect shown("a{markup}b") == "a|{markup}|b"
+}
+
+test "any other < is text" {
+  text = each("<", "</", "< b>", "<1>", "</ b>", "</>", "<é>", "<<", "a>")
+  expect shown(text) == text
+}
+
+test "a reference is one item" { expect shown("&lt;b&gt;&zork;&amp") == "<b>¤&amp" }
+
+test "a tag ends at the first > outside a quoted value" {
+  tag = each(
+    `<a x="a > b">`,
+    `<a x='">'>`,
+    "<a x\n=\t'>'y=\">\"/>",
+    `<a x=it's>`,
+    `<a x=y="z>`,
+    `<a "x>`,
+    `<a ="x>`,
+    `<a x=>`,
+  )
+
+  expect shown("{tag}\"'>") == "({tag})\"'>"
+}
+
+test "a comment ends at the next -->" {
+  comment = each("<!---->", "<!-- > <p> -- -->", "<!--> -->", "<!-- --->")
+  expect shown("{comment}a-->") == "({comment})a-->"
+}
+
+fn whole(name: Str, element: Str) -> Text {
+  if name is "code" | "kbd" | "samp" { "[{element}]" } else { "|{element}|" }
+}
+
+test "each of the seven elements ends at the first end tag of its name" {
+  name = each("code", "kbd", "samp", "pre", "script", "style", "textarea")
+  inside = each("", "<{name}>", "</{name}x></p>", "a<b", `if(a<b)x="</p>";`)
+  element = "<{name} x='</{name}>'>{inside}</{name.upper_ascii()}>"
+  expect shown("{element}a</{name}>") == "{whole(name, element)}a|</{name}>|"
+  expect shown("<{name}></{name}\n>a") == "{whole(name, "<{name}></{name}\n>")}a"
+}
+
+test "what's inside other markup isn't an end tag, but a script holds no markup" {
+  inside = each("<!-- </pre> -->", "<a x='</pre>'>", "<script>'</pre>'</script>")
+  expect shown("<pre>{inside}</pre>a") == "|<pre>{inside}</pre>|a"
+  expect shown("<script><!--</script>a") == "|<script><!--</script>|a"
+}
+
+test "what's never closed takes in the rest" {
+  start =
+    each("<b", "</b", "<b x='>", "<!-- >", "<!", "<?", "<code>", "<code/>", "<pre>", "<style>")
+  expect items("a{start} b? c").map(item => copy item.source) == ["a", "{start} b? c"]
+}
+
+test "the items of any text add up to it" (picks: List<u8>) {
+  pieces = "<|</|>|b|pre|script|<!--|-->|!| |=|'|&|#|1|;|é".split('|').list()
+  html = picks.map(pick => pieces[Int(pick) % pieces.size]).join("")
+  expect items(html).map(item => item.source).join("") == html
+}
