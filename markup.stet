@@ -34,7 +34,7 @@ pub data Items { rest: Str }
 
 pub fn items(html: Str) -> Items { Items { rest: html } }
 
-Items is Iterator {
+pub Items is Iterator {
   fn next(edit self) -> Item? {
     var item = try first_part(@rest)
     if item.sort is :code | :line_break
@@ -46,6 +46,19 @@ Items is Iterator {
     @rest = @rest[item.source.size..]
     item
   }
+}
+
+// Returns the text of `html`, with no markup and with its references read. One that has no
+// character stays as it was written.
+pub fn text_of(html: Str) -> Text {
+  var text = "", rest = html
+  while first_part(rest) is some(part) {
+    if part.sort is :character(c) { text.push_char(c) }
+    if part.sort is :symbol { text.add(part.source) }
+    rest = rest[part.source.size..]
+  }
+
+  text
 }
 
 // Returns the first item, but only the start tag of an element that may have markup in it.

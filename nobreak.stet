@@ -5,10 +5,12 @@ pub module
 import ./decision { decide }
 import ./gaps
 import ./limit
+import ./page { Page, Reading }
 import ./patterns
 import ./promises { Outcome }
 import ./reader
 import ./report
+import ./rewriting
 import ./rules
 import ./spaces { without_spaces, without_spaces_join }
 import ./tokens { written }
@@ -61,4 +63,11 @@ pub fn respace(text: Str, profile: Profile) -> Respaced {
     plan,
   )
   respaced
+}
+
+// Like `respace`, for a page or a fragment of HTML. The markup comes out as it went in.
+pub fn respace_html(html: Str, profile: Profile) -> Respaced {
+  reading = Reading.new(html)
+  page = Page.new(html, reading)
+  rewriting.rewrite(page, decide(page.parts, profile), profile.rules)
 }

@@ -74,7 +74,9 @@ pub fn report(parts: Split, plan: [Gap], rules: [Rule]) -> Respaced {
     invariant every i in 0..so_far.size { lists(given_up[i], parts, plan, rules, so_far[i]) }
 
     if plan[at] is :given_up(rule, reason) {
-      (left, right) = sides(parts, plan, rules, at)
+      (first, end) = reach_of_sides(parts, plan, rules, at)
+      left = joined(parts.tokens, first, at)
+      right = joined(parts.tokens, at, end)
       given_up.push(GivenUp { at: text.size, left, right, rule: rules[rule].name, reason })
     }
 
@@ -86,13 +88,13 @@ pub fn report(parts: Split, plan: [Gap], rules: [Rule]) -> Respaced {
   Respaced { text, given_up }
 }
 
-// Returns the text on each side of gap `at`, as far as the next space in the respaced text.
-fn sides(parts: Split, plan: [Gap], rules: [Rule], at: Size) -> (Text, Text) {
+// Returns the first token of gap `at`'s left side, and where its right side ends. Each side goes as
+// far as the next space in the respaced text.
+pub fn reach_of_sides(parts: Split, plan: [Gap], rules: [Rule], at: Size) -> (Size, Size) {
   require 0 < at < plan.size
   proved require fits(plan, parts, rules)
   spec touches = touching(spaces_of(plan, parts, rules))
-  claim result.0 == run_together(parts.tokens, stretch_start(touches, at - 1), at)
-  claim result.1 == run_together(parts.tokens, at, stretch_end(touches, at))
+  claim result.0 == stretch_start(touches, at - 1) and result.1 == stretch_end(touches, at)
 
   var first = at - 1, end = at + 1
   while first > 0 and plan[first].space(parts.spaces[first], rules).is_empty() {
@@ -103,5 +105,5 @@ fn sides(parts: Split, plan: [Gap], rules: [Rule], at: Size) -> (Text, Text) {
 
   while end < plan.size and plan[end].space(parts.spaces[end], rules).is_empty() { end += 1 }
 
-  (joined(parts.tokens, first, at), joined(parts.tokens, at, end))
+  (first, end)
 }

@@ -1,0 +1,99 @@
+// Examples of respaced HTML. A ~ is an unbreakable space, and a ^ is a narrow one.
+
+import nobreak { Profile, Rule, Spacing, respace_html }
+import nobreak/languages { english, french }
+import ../helpers { visible }
+
+fn everywhere(spacing: Spacing) -> Profile {
+  Profile { rules: [Rule { name: "everywhere", spacing, priority: 0, inserts: true }], limit: 100 }
+}
+
+// Returns the new HTML, and after it any bonds that were given up. It also tries a second pass.
+fn shown(html: Str, profile: Profile) -> Text {
+  result = respace_html(html, profile)
+  expect respace_html(result.text, profile) == result
+
+  var text = visible(result.text)
+  for bond in result.given_up {
+    text.add(" [{bond.left}|{bond.right} {bond.reason.name} by {bond.rule} at {bond.at}]")
+  }
+
+  text
+}
+
+test "the rules see through inline tags, and attributes are left alone" {
+  html = `<p>«<i>Déjà</i>» 10 <b>kg</b>, dit <a href="/x?a=1" title="a > b ?">M. Roux</a>!</p>`
+  expect shown(html, french())
+    == `<p>«~<i>Déjà</i>~» 10~<b>kg</b>, dit <a href="/x?a=1" title="a > b ?">M.~Roux</a>^!</p>`
+}
+
+test "inline markup may be inside a gap, a word or a clock time" {
+  html =
+    "<B>10 </B> kg<!-- oui? --> ? Vers <b>10</b>:30, M<sup>me</sup> Roux dit <b>non</b><i>!</i>"
+  expect shown(html, french())
+    == "<B>10~</B>kg<!-- oui? -->^? Vers <b>10</b>:30, M<sup>me</sup>~Roux dit <b>non</b>^<i>!</i>"
+}
+
+test "references are read, and stay as written" {
+  html = "&laquo;D&eacute;j&agrave;&raquo; &amp; 10&nbsp;kg&nbsp;? &#224; Paris &zork; fin"
+  expect shown(html, french())
+    == "&laquo;~D&eacute;j&agrave;~&raquo; &amp; 10&nbsp;kg^? &#224;~Paris &zork; fin"
+}
+
+test "other markup acts as a line break" {
+  start = `<!DOCTYPE html><style>a{b:c;}</style><li>10 </li><li>kg<br>? <pre>Oui ?</pre>`
+    + `<script>if(a<b)x="</p>";</script>`
+  expect shown("{start}Non?", french()) == "{start}Non^?"
+}
+
+test "a gap with a line break is left alone, and no run crosses it" {
+  gap = each("<br>", "&nbsp;<x-y>", " <b>\n</b>", "\t", "&#10;", "<textarea>a b</textarea>")
+  expect shown("10 kg{gap}10 kg", french(5)) == "10~kg{gap}10~kg"
+  expect shown("a{gap}?", everywhere(each(Spacing.all))) == "a{gap}?"
+}
+
+test "the limit and the list leave markup out, and count a reference as one character" {
+  html = "<em>a</em> <b>caf&eacute;</b>"
+  expect shown(html, english(6)) == "<em>a</em>~<b>caf&eacute;</b>"
+  expect shown(html, english(5)) == "{html} [a|café too_long by short word at 10]"
+  expect shown("<i>a</i>&nbsp;<b>10</b> kg", english(6))
+    == "<i>a</i> <b>10</b>~kg [a|10 too_long by short word at 8]"
+}
+
+test "a position is that of the gap's first space in the new HTML" {
+  expect shown("à <b>oui</b><i>?", french(3))
+    == "à <b>oui</b> <i>? [à|oui too_long by short word at 2]"
+      + " [oui|? too_long by high punctuation at 13]"
+  expect shown("x , a<!-- --><b>&#32;y<<i>z", english(2))
+    == "x, a<!-- --><b>&#32;y<<i>z [a|y<z too_long by short word at 15]"
+}
+
+test "an unknown reference is one symbol" {
+  symbol = each("&zork;", "&#xD800;")
+  expect shown("a{symbol}b", everywhere(:narrow)) == "a^{symbol}^b"
+  expect shown("a.fr/{symbol}b", everywhere(:narrow)) == "a.fr/{symbol}b"
+  expect shown("a {symbol}", english(3)) == "a~{symbol}"
+  expect shown("a {symbol}", english(2)) == "a {symbol} [a|{symbol} too_long by short word at 1]"
+}
+
+test "a new space replaces the gap's first, and the others go" {
+  expect shown("10<b>&thinsp; <i>&nbsp;kg", french()) == "10<b>~<i>kg"
+  expect shown("10&nbsp;&nbsp;kg", french()) == "10~kg"
+  expect shown("a&#32;<b>&emsp;,", french()) == "a<b>,"
+}
+
+test "an inserted space goes after the end tags that directly follow the left side" {
+  expect shown("oui</b></a><!-- --></i>?", french()) == "oui</b></a>^<!-- --></i>?"
+  expect shown("oui<b></b>?", french()) == "oui^<b></b>?"
+}
+
+test "words aren't run together across a tag" {
+  expect shown("use <b>.NET</b>", everywhere(:absent))
+    == "use <b>.NET</b> [use|.NET would_merge by everywhere at 3]"
+}
+
+test "what's unfinished is left alone" {
+  expect shown(`Oui? 1 < 2? <a href="x>Non?`, french()) == `Oui^? 1 < 2^? <a href="x>Non?`
+  expect shown("Oui? <pre>Non?", french()) == "Oui^? <pre>Non?"
+  expect shown("", french()) == ""
+}
