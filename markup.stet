@@ -49,12 +49,15 @@ pub Items is Iterator {
 }
 
 // Returns the text of `html`, with no markup and with its references read. One that has no
-// character stays as it was written.
-pub fn text_of(html: Str) -> Text {
+// character is given as `symbol`, or else as it was written.
+pub fn text_of(html: Str, symbol: Char? = none) -> Text {
   var text = "", rest = html
   while first_part(rest) is some(part) {
     if part.sort is :character(c) { text.push_char(c) }
-    if part.sort is :symbol { text.add(part.source) }
+    if part.sort is :symbol {
+      if symbol is some(c) { text.push_char(c) } else { text.add(part.source) }
+    }
+
     rest = rest[part.source.size..]
   }
 

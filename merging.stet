@@ -2,7 +2,7 @@
 // become an address and "3 ,14" one number, and a second pass would see different gaps.
 //
 // `touched` says whether each token touched the one before it in the old text, and `touches`
-// whether it would in the new.
+// whether it would in the new. Code never merges, so here it doesn't count as touching anything.
 
 import ./gaps { Gap, fits, spaces_of }
 import ./rules { Rule }
@@ -63,9 +63,25 @@ pub spec fn settled(tokens: [Token], touched: [Bool], touches: [Bool]) -> [Bool]
   settled(tokens, touched, next)
 }
 
+// Whether each token would be read along with the one before it.
+pub spec fn meeting(tokens: [Token], spaces: [[u8]]) -> [Bool] {
+  opaque
+
+  claim result.size == spaces.size
+  claim every at in 0..spaces.size {
+    result[at] == (spaces[at].is_empty() and not is_beside_code(tokens, at))
+  }
+
+  range_list(0, spaces.size).map(at => spaces[at].is_empty() and not is_beside_code(tokens, at))
+}
+
+spec fn is_beside_code(tokens: [Token], at: Int) -> Bool {
+  tokens.get(at - 1)?.kind == :code or tokens.get(at)?.kind == :code
+}
+
 // `after` is `before`, but has given up each removal that would end up inside a token.
 pub spec fn keeps_apart(before: [Gap], after: [Gap], parts: Split, rules: [Rule]) -> Bool {
-  asked = touching(spaces_of(before, parts, rules))
+  asked = meeting(parts.tokens, spaces_of(before, parts, rules))
   allowed = settled(parts.tokens, touching(parts.spaces), asked)
   before.size == after.size == asked.size and every at in 0..before.size {
     if asked[at] and not allowed[at] {
@@ -80,8 +96,13 @@ pub fn keep_tokens_apart(edit plan: [Gap], parts: Split, rules: [Rule]) {
   proved require fits(plan, parts, rules)
   claim keeps_apart(old plan, plan, parts, rules)
 
-  asked = List.filled_by(plan.size, at => plan[at].space(parts.spaces[at], rules).is_empty())
-  prove asked == touching(spaces_of(plan, parts, rules))
+  asked = List.filled_by(plan.size, at => {
+    plan[at].space(parts.spaces[at], rules).is_empty()
+      and parts.tokens.get(at - 1)?.kind != :code
+      and parts.tokens[at].kind != :code
+  })
+
+  prove asked == meeting(parts.tokens, spaces_of(plan, parts, rules))
 
   var touches = copy asked
   spec touched = touching(parts.spaces)

@@ -1,29 +1,53 @@
 // Finds the tokens and gaps that a reader sees in HTML, and how each of them is written there.
 
-import ./markup { Item, Items, items }
+import ./markup { Item, Items, items, text_of }
 import ./tokens { Split, Token }
 
 // The rules see this symbol in place of a reference that has no character.
 const unknown_symbol = '\u{fffc}'
 
 // The text of a page, as the rules see it.
-pub type Reading { text: Text }
+pub type Reading { passages: List<Passage>, last_prose: Text }
+
+// The text of a code element, and the prose that leads up to it.
+type Passage { prose: Text, code: Text }
 
 pub fn Reading.new(html: Str) -> Reading {
-  var text = ""
+  var passages = List<Passage>(), prose = ""
   for item in items(html) {
-    if seen_as(item) is some(c) { text.push_char(c) }
+    if seen_as(item) is some(c) { prose.push_char(c) }
+    if item.sort is :code {
+      passages.push(Passage { prose, code: text_of(item.source, unknown_symbol) })
+      prose = ""
+    }
   }
 
-  Reading { text }
+  Reading { passages, last_prose: prose }
 }
 
+fn Reading.split(self) -> Split {
+  var found = List<Token>(), spaces = List<Str>()
+  for passage in @passages {
+    prose = tokens.split(passage.prose)
+    found.extend(prose.tokens)
+    spaces.extend(prose.spaces)
+    found.push(Token { text: passage.code, kind: :code })
+    spaces.push(prose.trailing_space)
+  }
+
+  last = tokens.split(@last_prose)
+  found.extend(last.tokens)
+  spaces.extend(last.spaces)
+  Split { tokens: found, spaces, trailing_space: last.trailing_space }
+}
+
+// Returns the character that an item adds to the prose.
 fn seen_as(item: Item) -> Char? {
   match item.sort {
     :character(c) => c
     :symbol => unknown_symbol
-    :line_break | :code => '\n'
-    :inline | :inline_end => none
+    :line_break => '\n'
+    :inline | :inline_end | :code => none
   }
 }
 
@@ -32,14 +56,14 @@ fn seen_as(item: Item) -> Char? {
 pub data Page { parts: Split, source: Split } where source.tokens.size == parts.tokens.size
 
 pub fn Page.new(html: Str, reading: Reading) -> Page {
-  parts = tokens.split(reading.text)
+  parts = reading.split()
   var written = List<Token>(), gaps = List<Str>(), rest = html
   for at, token in parts.tokens {
     gap_size = gap_source_size(rest, parts.spaces[at])
     gaps.push(rest[..gap_size])
     rest = rest[gap_size..]
 
-    token_size = source_size(rest, token.text)
+    token_size = token_source_size(rest, token)
     written.push(Token { text: rest[..token_size], kind: token.kind })
     rest = rest[token_size..]
   }
@@ -56,6 +80,13 @@ fn source_size(html: Str, text: Str) -> Size {
   }
 
   html.size - ahead.rest.size
+}
+
+fn token_source_size(html: Str, token: Token) -> Size {
+  if token.kind != :code { return source_size(html, token.text) }
+
+  element = items(html).first() else panic("the code was read from this HTML")
+  element.source.size
 }
 
 fn gap_source_size(html: Str, space: Str) -> Size {

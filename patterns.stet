@@ -62,6 +62,7 @@ fn nearest(side: Side, nearby: [Token], count: Size) -> [Token] {
 fn Phrases.has_nearest(self, side: Side, nearby: [Token]) -> Bool {
   for count in 1..=min(@most_tokens, nearby.size) {
     is_listed = match nearest(side, nearby, count) {
+      phrase if phrase.any(token => token.kind == :code) => false
       [token] => @has(token.text)  // This saves making a copy of it.
       several => @has(several.map(token => token.text).join(" "))
     }
@@ -73,7 +74,7 @@ fn Phrases.has_nearest(self, side: Side, nearby: [Token]) -> Bool {
 }
 
 fn is_initial(letters: Token, period: Token) -> Bool {
-  if period.text != "." or letters.kind != :word { return false }
+  if period.text != "." or period.kind == :code or letters.kind != :word { return false }
 
   (whole, after_period) = letters.text.cut_last('.')
   last = with_plain_hyphens(after_period else whole)

@@ -11,8 +11,11 @@ import ./stretches { all_touch, run_together, touching }
 
 part proofs/tokens
 
-// `other` is a punctuation mark, a symbol, a clock time, or anything else that fits neither.
-pub type Kind = word | number | other
+pub type Kind =
+  | word
+  | number
+  | other  // A punctuation mark, a symbol, a clock time, or anything else that fits neither.
+  | code   // The text of an HTML element such as `code`. It may be empty, or have spaces in it.
 
 pub data Token { text: Str, kind: Kind }
 

@@ -1,6 +1,6 @@
 // Examples of respaced HTML. A ~ is an unbreakable space, and a ^ is a narrow one.
 
-import nobreak { Profile, Rule, Spacing, respace_html }
+import nobreak { Pattern, Profile, Rule, Spacing, one_of, respace_html }
 import nobreak/languages { english, french }
 import ../helpers { visible }
 
@@ -96,4 +96,53 @@ test "what's unfinished is left alone" {
   expect shown(`Oui? 1 < 2? <a href="x>Non?`, french()) == `Oui^? 1 < 2^? <a href="x>Non?`
   expect shown("Oui? <pre>Non?", french()) == "Oui^? <pre>Non?"
   expect shown("", french()) == ""
+}
+
+test "a code element is one piece, and nothing in it changes" {
+  expect shown("use the <code>? a ,b</code> form ( <kbd>;</kbd> ) , a <code>x</code>", english())
+    == "use the <code>? a ,b</code> form (<kbd>;</kbd>), a~<code>x</code>"
+  expect shown("a <samp>x , y", english()) == "a~<samp>x , y"
+}
+
+test "all the characters of its text count toward the limit" {
+  expect shown("<code>a b</code>:", french(5)) == "<code>a b</code>~:"
+  expect shown("<code>a b</code>:", french(4))
+    == "<code>a b</code> : [a b|: too_long by colon at 16]"
+
+  code = "<kbd> <b>&lt;</b><br>&zork;e\u{301}\n</kbd>"
+  expect shown("a {code}", english(7)) == "a~{code}"
+  expect shown("a {code}", english(6))
+    == "a {code} [a| <&zork;e\u{301}\n too_long by short word at 1]"
+}
+
+test "an empty one is still a piece" {
+  expect shown("a<code></code><b><kbd></kbd></b>a", everywhere(:narrow))
+    == "a^<code></code>^<b><kbd></kbd></b>^a"
+}
+
+test "only a rule for anything matches it" {
+  pattern =
+    each<Pattern>(:word, :capitalized, :short_word(9), :initial, :number, one_of("J 1 . J."))
+  html = each(
+    "- <code>J</code> -",
+    "- <code>1</code> -",
+    "- <code>J.</code> -",
+    "- <code>J</code><code>.</code> -",
+  )
+
+  rule = Rule { name: "bond", spacing: :unbreakable, priority: 0 }
+  rules: List<Rule> = [Rule { ..rule, left: pattern }, Rule { ..rule, right: pattern }]
+  expect shown(html, Profile { rules, limit: 30 }) == html
+}
+
+test "it's no part of an initial or an abbreviation" {
+  html = each("J<code>.</code> Roux", "<code>J</code>. Roux", "<code>Dr</code>. Roux")
+  expect shown(html, english()) == html
+}
+
+test "it never merges with a neighbor, though its neighbors may with theirs" {
+  expect shown("a.fr/ <code>b</code> .NET 3 <kbd>,</kbd> 14", everywhere(:absent))
+    == "a.fr/<code>b</code>.NET 3<kbd>,</kbd>14 [a.fr/b.NET|3,14 would_merge by everywhere at 23]"
+  expect shown("<code>a</code>: )", english())
+    == "<code>a</code>: ) [a:|) would_merge by closing parenthesis at 15]"
 }
