@@ -80,7 +80,10 @@ fn first_part(html: Str) -> Item? {
   none
 }
 
-// If `html` begins with markup, returns how many bytes it takes to show that.
+// If `html` begins with markup or a reference, returns how many bytes it takes to show that.
+pub fn syntax_size(html: [u8]) -> Size? { opening_size(html) else first_reference(html)?.size }
+
+// The same, just for markup.
 fn opening_size(html: [u8]) -> Size? {
   match html {
     ['<', '!' | '?', ..] => 2

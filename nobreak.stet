@@ -6,6 +6,7 @@ import ./decision { decide }
 import ./gaps
 import ./limit
 import ./page { Page, Reading }
+import ./page_decision { decide_page }
 import ./patterns
 import ./promises { Outcome }
 import ./reader
@@ -69,5 +70,5 @@ pub fn respace(text: Str, profile: Profile) -> Respaced {
 pub fn respace_html(html: Str, profile: Profile) -> Respaced {
   reading = Reading.new(html)
   page = Page.new(html, reading)
-  rewriting.rewrite(page, decide(page.parts, profile), profile.rules)
+  rewriting.rewrite(page, decide_page(page, profile), profile.rules)
 }

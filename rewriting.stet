@@ -34,7 +34,7 @@ fn side(page: Page, first: Size, end: Size) -> Text {
 }
 
 // Writes gap `at` so that it reads as `space`.
-fn write_gap(edit html: Text, page: Page, at: Size, space: Str) {
+pub fn write_gap(edit html: Text, page: Page, at: Size, space: Str) {
   gap = page.source.spaces[at]
   if space == page.parts.spaces[at] {
     html.add(gap)

@@ -146,3 +146,34 @@ test "it never merges with a neighbor, though its neighbors may with theirs" {
   expect shown("<code>a</code>: )", english())
     == "<code>a</code>: ) [a:|) would_merge by closing parenthesis at 15]"
 }
+
+test "a space stays if removing it would make markup or a reference" {
+  html = "if x < !y or &amp ; then"
+  expect shown(html, english())
+    == "{html} [<|!y would_merge by punctuation at 6] [&amp|; would_merge by punctuation at 17]"
+
+  risky = each("< b", "</ b", "< ?", "< !--", "<&#32;!", "& zork;", "&#233 ;", "&# xE9;", "&#0 ;")
+  result = respace_html(risky, everywhere(:absent))
+  expect result.text == risky and result.given_up.map(bond => bond.reason) == [:would_merge]
+}
+
+test "removals that would make one together all stay" {
+  expect visible(respace_html("( & amp ; & # 233 ; 1", everywhere(:absent)).text)
+    == "(& amp ;& # 233 ;1"
+}
+
+test "a space goes if what's left is still text" {
+  expect shown("< 1 < <b>x &lt; b < &#98; ( &amp</b> ;", everywhere(:absent))
+    == "<1<<b>x&lt;b<&#98;(&amp</b>;"
+  expect shown("< <code>b</code>", everywhere(:absent)) == "<<code>b</code>"
+
+  // Here a space stays anyway, to keep two tokens apart, so the others can go.
+  expect shown("< / b", everywhere(:absent)) == "</ b [</|b would_merge by everywhere at 2]"
+  expect shown("& am p ;", everywhere(:absent)) == "&am p; [&am|p; would_merge by everywhere at 3]"
+}
+
+test "the limit sees a space that had to stay" {
+  expect shown("a < !y", english(3)) == "a~< !y [<|!y would_merge by punctuation at 4]"
+  expect shown("a <&nbsp;!y", english(5))
+    == "a <&nbsp;!y [a|< too_long by short word at 1] [<|!y would_merge by punctuation at 3]"
+}
