@@ -61,13 +61,13 @@ fn nearest(side: Side, nearby: [Token], count: Size) -> [Token] {
 
 fn Phrases.has_nearest(self, side: Side, nearby: [Token]) -> Bool {
   for count in 1..=min(@most_tokens, nearby.size) {
-    is_listed = match nearest(side, nearby, count) {
-      phrase if phrase.any(token => token.kind == :code) => false
+    phrase = nearest(side, nearby, count)
+    is_listed = match phrase {
       [token] => @has(token.text)  // This saves making a copy of it.
       several => @has(several.map(token => token.text).join(" "))
     }
 
-    if is_listed { return true }
+    if is_listed and phrase.all(token => token.kind != :code) { return true }
   }
 
   false
