@@ -2,7 +2,7 @@
 
 import ./gaps { Gap, Reason, changes_only_spaces, fits, is_asked, spaces_of }
 import ./limit { keeps_limit, release_long_runs, too_long_gaps }
-import ./merging { keep_tokens_apart, keeps_apart, settled }
+import ./merging { keep_tokens_apart, keeps_apart, meeting, settled }
 import ./rules { Profile }
 import ./stretches { touching }
 import ./tokens { Split }
@@ -50,7 +50,7 @@ pub proof fn decided_gap(plan: [Gap], parts: Split, profile: Profile, at: Int) {
 
   rules = profile.rules
   apart = undone(plan, :too_long)
-  asked = touching(spaces_of(undone(apart, :would_merge), parts, rules))
+  asked = meeting(parts.tokens, spaces_of(undone(apart, :would_merge), parts, rules))
   allowed = settled(parts.tokens, touching(parts.spaces), asked)
   claim plan[at].follows_rules(parts, at, rules)
   claim if plan[at] is :given_up(rule, :too_long) { rules[rule].spacing.is_bond }

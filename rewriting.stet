@@ -1,12 +1,14 @@
 // Writes out a page by its plan, and lists what was given up.
 
-import ./gaps { Gap }
+import ./gaps { Gap, fits }
 import ./markup { items, text_of }
 import ./page { Page }
 import ./report { GivenUp, Respaced, reach_of_sides }
 import ./rules { Rule }
 
 pub fn rewrite(page: Page, plan: [Gap], rules: [Rule]) -> Respaced {
+  proved require fits(plan, page.parts, rules)
+
   var html = "", given_up = List<GivenUp>()
   for at, token in page.source.tokens {
     if plan[at] is :given_up(rule, reason) {

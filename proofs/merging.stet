@@ -115,7 +115,7 @@ pub proof fn same_removals(
   }
 
   require every at in 0..touches.size {
-    if more_touched[at] { settled(tokens, touched, touches)[at] }
+    if touches[at] and more_touched[at] { settled(tokens, touched, touches)[at] }
   }
 
   decreases touches.count(touch => touch)

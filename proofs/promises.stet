@@ -142,7 +142,11 @@ proof fn merge_is_explained(outcome: Outcome, plan: [Gap], first: Int, at: Int, 
 
   asked = undone(undone(plan, :too_long), :would_merge)
 
-  require all_touch(touching(spaces_of(asked, outcome.parts, outcome.profile.rules)), first, end)
+  require all_touch(
+    merging.meeting(outcome.parts.tokens, spaces_of(asked, outcome.parts, outcome.profile.rules)),
+    first,
+    end,
+  )
 
   claim outcome.keeps_apart(first, at, end)
 }
@@ -169,7 +173,10 @@ proof fn entry_is_explained(outcome: Outcome, plan: [Gap], bond: GivenUp, rule: 
       release_is_explained(outcome, plan, rule, first, at, end)
     }
   } else {
-    asked = touching(spaces_of(undone(apart, :would_merge), outcome.parts, outcome.profile.rules))
+    asked = merging.meeting(
+      outcome.parts.tokens,
+      spaces_of(undone(apart, :would_merge), outcome.parts, outcome.profile.rules),
+    )
     merging.only_merges_are_parted(outcome.parts.tokens, touching(outcome.parts.spaces), asked, at)
     prove every first in 0..at {
       every end in at + 1..=plan.size {

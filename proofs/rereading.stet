@@ -2,7 +2,7 @@
 
 import ../decision { decided_gap, is_decided, undone }
 import ../gaps { Gap, spaces_of }
-import ../merging { runs_join, settled, settled_stay_apart }
+import ../merging { meeting, runs_join, settled, settled_stay_apart }
 import ../rules { Profile }
 import ../spaces { is_all, stops }
 import ../stretches { all_touch, run_together, stretch_end, touching }
@@ -126,12 +126,16 @@ proof fn respaced_reading_is_right(parts: Split, plan: [Gap], profile: Profile) 
   spaces = spaces_of(plan, parts, profile.rules)
   claim reading_of(parts, spaces).is_right()
 
-  asked = touching(spaces_of(undone(undone(plan, :too_long), :would_merge), parts, profile.rules))
+  asked = meeting(
+    parts.tokens,
+    spaces_of(undone(undone(plan, :too_long), :would_merge), parts, profile.rules),
+  )
   allowed = settled(parts.tokens, touching(parts.spaces), asked)
   prove every at in 0..plan.size {
     is_piece(parts.tokens[at], spaces[at]) and if spaces[at].is_empty() { allowed[at] }
   } by {
     prove is_piece(parts.tokens[at], parts.spaces[at])
+    if at > 0 { prove is_piece(parts.tokens[at - 1], parts.spaces[at - 1]) }
     decided_gap(plan, parts, profile, at)
   }
 

@@ -7,7 +7,7 @@
 import ../decision { decided_gap, is_decided, undone }
 import ../gaps { Gap, applies, spaces_of }
 import ../limit { one_way_to_settle, row_of, too_long_gaps }
-import ../merging { same_removals, settled }
+import ../merging { meeting, same_removals, settled }
 import ../report { GivenUp, given_up_gaps, is_list_of, lists }
 import ../rules { Profile }
 import ../spaces { cannot_break }
@@ -62,12 +62,12 @@ proof fn same_spaces_stay(first: Pass, second: Pass) {
     same_rule_wins(first, second, at)
   }
 
-  asked = touching(first.spaces(first.asked()))
-  prove touching(second.spaces(second.asked())) == asked
+  asked = meeting(first.parts.tokens, first.spaces(first.asked()))
+  prove meeting(second.parts.tokens, second.spaces(second.asked())) == asked
   allowed = settled(first.parts.tokens, touching(first.parts.spaces), asked)
   prove every at in 0..asked.size {
     (if asked[at] and touching(first.parts.spaces)[at] { touching(second.parts.spaces)[at] })
-      and if touching(second.parts.spaces)[at] { allowed[at] }
+      and if asked[at] and touching(second.parts.spaces)[at] { allowed[at] }
   } by {
     decided_gap(first.plan, first.parts, first.profile, at)
   }
