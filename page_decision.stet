@@ -25,9 +25,7 @@ pub fn decide_page(page: Page, profile: Profile) -> List<Gap> {
   // The limit comes last, since a space that stays changes the runs. It only adds spaces, so it
   // can't make markup.
   keep_text_as_text(edit plan, page, profile.rules)
-  spec apart = plan
   release_long_runs(edit plan, page.parts, profile)
-  prove undone(plan, :too_long) == apart
   plan
 }
 

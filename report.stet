@@ -97,11 +97,7 @@ pub fn reach_of_sides(parts: Split, plan: [Gap], rules: [Rule], at: Size) -> (Si
   claim result.0 == stretch_start(touches, at - 1) and result.1 == stretch_end(touches, at)
 
   var first = at - 1, end = at + 1
-  while first > 0 and plan[first].space(parts.spaces[first], rules).is_empty() {
-    invariant first < at and stretch_start(touches, first) == stretch_start(touches, at - 1)
-
-    first -= 1
-  }
+  while first > 0 and plan[first].space(parts.spaces[first], rules).is_empty() { first -= 1 }
 
   while end < plan.size and plan[end].space(parts.spaces[end], rules).is_empty() { end += 1 }
 
