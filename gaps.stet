@@ -7,7 +7,7 @@ import ./tokens { Split, written }
 // Why a rule couldn't have its way.
 pub type Reason =
   | too_long  // The bond would make a run longer than the limit, so the gap is an ordinary space.
-  | would_merge  // Removing the space would run two tokens into one, so it stays.
+  | would_merge  // Removing the space would run two tokens into one, or make HTML, so it stays.
 
 // A case's number is the position of the rule that won the gap.
 pub type Gap = unchanged | ruled(Size) | given_up(Size, Reason)

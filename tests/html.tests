@@ -27,6 +27,11 @@ test "the rules see through inline tags, and attributes are left alone" {
     == `<p>«~<i>Déjà</i>~» 10~<b>kg</b>, dit <a href="/x?a=1" title="a > b ?">M.~Roux</a>^!</p>`
 }
 
+test "README.md's example" {
+  expect shown("<p>10 <b>kg</b> &amp; <a href='/?a'>M. Roux</a>!</p>", french())
+    == "<p>10~<b>kg</b> &amp; <a href='/?a'>M.~Roux</a>^!</p>"
+}
+
 test "inline markup may be inside a gap, a word or a clock time" {
   html =
     "<B>10 </B> kg<!-- oui? --> ? Vers <b>10</b>:30, M<sup>me</sup> Roux dit <b>non</b><i>!</i>"
