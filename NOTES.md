@@ -1,7 +1,9 @@
 # Notes
 
 ## Open questions about the spec
-None.
+- Is it right that "45 m2" gets a bond too? The ticket on square and cubic units doesn't list a plain
+  digit as an exponent. But it bonds "45 m<sup>2</sup>", and rule 10 gives that the spaces of
+  "45 m2". So both are bonded. To bond only the first, rule 10 would need an exception for `sup`.
 
 ## Rules that must always hold
 1. Only spacing changes. Every other character stays, in order, and so do my line breaks.
@@ -18,6 +20,9 @@ None.
 10. Text with inline tags gets the spaces that the plain call gives it without them, unless that
     would make markup or a reference.
 11. Rules 1 to 8 hold for HTML too, as a reader sees it.
+12. A number stays with its square or cubic unit wherever it would stay with a plain unit of the same
+    length.
+13. My exponents come out as I wrote them, and none is turned into another form.
 
 ## Other rules that a user would notice
 - The addresses that are left alone are web, e-mail, network and file addresses. A postal address is
@@ -64,6 +69,8 @@ None.
 - French keeps "h" with a number that follows it, at a unit's priority, so "14 h 30" is one run.
   "14 h30" gets no bond, since "h30" is one word.
 - The language profiles only add a space for French punctuation and "%", so "10kg" stays as it is.
+- A comma ends a square or cubic unit as it ends "kg", so "45 m²,60 m²" has two bonds. But "m/s²"
+  looks like an address, as "m/s" and "km/h" do, so "9 m/s²,then" has none.
 
 In HTML:
 - A tag begins with "<" or "</" and an ASCII letter, and ends at the first ">" outside a quoted
@@ -80,6 +87,8 @@ In HTML:
   "&copy" is text, and a caller's rule may make it from "& copy", though a browser shows it as "©".
 - "&#128;" to "&#159;" are read as a browser shows them, so "&#156;" is "œ". "&#0;" is no character.
   "&#9;" and "&#10;" are a tab and a line break.
+- By rule 10, it doesn't matter which inline tags a unit's "2" or "3" is in, so "5 m<sub>2</sub>" and
+  "5 <sup>m2</sup>" get a bond. A listed bond's side has no tags, so it shows "m<sup>2</sup>" as "m2".
 - A reference that's read as one symbol is shown as it was written in a listed bond's sides.
 - If several removals would together make markup or a reference, as in "& amp ;", all of those
   spaces stay. As with any that would merge, that's settled before the limit is looked at.
