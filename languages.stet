@@ -101,10 +101,14 @@ pub fn polish(limit: Size = default_limit) -> Profile {
 }
 
 const units = """
-  mm cm dm m km m² m³ km² cm² cm³ ha ft mi mg g kg t lb oz ml cl dl l mL L ms s min h km/h m/s mph
+  mm cm dm m km ha ft mi mg g kg t lb oz ml cl dl l mL L ms s min h km/h m/s mph
   Hz kHz MHz GHz V kV A mA W kW MW kWh J kJ kcal N Pa hPa kPa bar dB K °C °F µm µg µs μm μg μs nm
   kB KB MB GB TB ko Mo Go To px pt % ‰ € $ £ Kč zł CHF EUR USD
   """
+
+// The rules don't see inline tags, so "m<sup>2</sup>" reaches them as "m2".
+const units_with_exponents: Text =
+  "mm cm dm m km ft mi m/s".words().map(unit => "{unit}² {unit}³ {unit}2 {unit}3").join(" ")
 
 fn common_rules() -> List<Rule> {
   [
@@ -113,7 +117,7 @@ fn common_rules() -> List<Rule> {
     no_space("closing parenthesis", :anything, one_of(")")),
 
     // This doesn't insert, since "1990s" isn't a number of seconds.
-    bond("unit", :number, one_of(units), number_priority),
+    bond("unit", :number, one_of("{units} {units_with_exponents}"), number_priority),
     bond("initial", :initial, :capitalized, name_priority),
   ]
 }

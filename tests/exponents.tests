@@ -1,0 +1,96 @@
+// Square and cubic units. A ~ is an unbreakable space, and a ^ is a narrow one.
+
+import nobreak { Profile, Respaced, respace, respace_html }
+import nobreak/languages { czech, english, french, german, polish }
+import ../helpers { visible }
+
+// Returns the new text, and after it any bonds that were given up.
+fn shown(result: Respaced) -> Text {
+  var text = visible(result.text)
+  for bond in result.given_up {
+    text.add(" [{bond.left}|{bond.right} {bond.reason.name} by {bond.rule} at {bond.at}]")
+  }
+
+  text
+}
+
+// This and `in_html` also try a second pass.
+fn in_plain(text: Str, profile: Profile) -> Text {
+  result = respace(text, profile)
+  expect respace(result.text, profile) == result
+  shown(result)
+}
+
+fn in_html(html: Str, profile: Profile) -> Text {
+  result = respace_html(html, profile)
+  expect respace_html(result.text, profile) == result
+  shown(result)
+}
+
+fn all_languages(limit: Size) -> List<Profile> {
+  [english(limit), french(limit), german(limit), czech(limit), polish(limit)]
+}
+
+test "an exponent may be a digit in a sup element" {
+  expect in_html(
+    "<p>Un studio de 45 m<sup>2</sup>, avec une cave de 12 m<sup>3</sup>!</p>",
+    french(),
+  ) == "<p>Un studio de 45~m<sup>2</sup>, avec une cave de 12~m<sup>3</sup>^!</p>"
+  expect in_html(`<b>900</b> ft<SUP class="e">2</SUP> , or 9.8 m/s<sup>2</sup>`, english())
+    == `<b>900</b>~ft<SUP class="e">2</SUP>, or 9.8~m/s<sup>2</sup>`
+}
+
+test "it may be a reference or a character" {
+  expect in_html("4 mm&sup2; und 2 dm&#179;", german()) == "4~mm&sup2; und 2~dm&#179;"
+  expect in_plain("4 mm², 5 km³, 3 mi² nebo 9,8 m/s²", czech())
+    == "4~mm², 5~km³, 3~mi² nebo 9,8~m/s²"
+}
+
+test "it's one character toward the limit, and its bond has a unit's priority" {
+  expect in_html("à 45 m<sup>2</sup>", french(7)) == "à~45~m<sup>2</sup>"
+  expect in_html("à 45 m<sup>2</sup>", french(6))
+    == "à 45~m<sup>2</sup> [à|45 too_long by short word at 2]"
+  expect in_plain("16 mm²", polish(6)) == "16~mm²"
+  expect in_plain("16 mm²", polish(5)) == "16 mm² [16|mm² too_long by unit at 2]"
+}
+
+test "other raised text is no unit, and no space is added" {
+  html = "le m<sup>2</sup>, 45m<sup>2</sup>, 5 M<sup>2</sup>, 3 x<sup>2</sup>, 5 m<sup>4</sup>, "
+    + "5 m<sup>23</sup>, <code>45 m<sup>2</sup></code>"
+  expect in_html(html, french()) == html
+  expect in_html("M<sup>me</sup> Roux, 10<sup>3</sup> m", french())
+    == "M<sup>me</sup>~Roux, 10<sup>3</sup>~m"
+
+  text = "5 kg², 5 km/h², 5 m⁴, 5 m²³, 5 Km², 45m², 900ft2"
+  expect in_plain(text, french()) == text
+}
+
+test "each unit takes each exponent in every language, and comes out as it was written" {
+  unit = each("mm", "cm", "dm", "m", "km", "ft", "mi", "m/s")
+  (source, seen) = each(
+    ("²", "²"),
+    ("³", "³"),
+    ("&sup2;", "²"),
+    ("&#xB3;", "³"),
+    ("<sup>2</sup>", "2"),
+    ("<Sup title='a > b'>3</Sup>", "3"),
+  )
+
+  html = "45 {unit}{source}"
+  width = "45 ".size + unit.size + 1
+  for profile in all_languages(width) {
+    expect in_html(html, profile) == "45~{unit}{source}"
+    expect in_plain("45 {unit}{seen}", profile) == "45~{unit}{seen}"
+  }
+
+  for profile in all_languages(width - 1) {
+    expect in_html(html, profile) == "{html} [45|{unit}{seen} too_long by unit at 2]"
+  }
+}
+
+// This is rule 10 of NOTES.md.
+test "a unit gets the same spaces with inline tags as without" {
+  expect in_plain("45 m2", french()) == "45~m2"
+  unit = each("m<sup>2</sup>", "m<sub>2</sub>", "<sup>m2</sup>", "<i>m</i><sup><b>2</b></sup>")
+  expect in_html("45 {unit}", french()) == "45~{unit}"
+}
