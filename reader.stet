@@ -67,6 +67,22 @@ type Stage =
 // A number and then only letters, as in "2.5kg", is two tokens.
 type Amount = number | with_unit | neither
 
+// How much of a square or cubic unit has been read, by itself or after a number. A comma ends one,
+// as in "m²,60", though it goes on after any other digit. These are the units of languages.stet,
+// apart from "m/s", which looks like an address.
+type Unit = ahead | prefix | f | m | two_letters | with_exponent | no_unit
+
+table unit_after(unit: Unit, c: Char) -> Unit {
+  :ahead             | 'c' or 'd' or 'k'        => :prefix
+  :ahead             | 'f'                      => :f
+  :ahead             | 'm'                      => :m
+  :prefix            | 'm'                      => :two_letters
+  :f                 | 't'                      => :two_letters
+  :m                 | 'm' or 'i'               => :two_letters
+  :m or :two_letters | '²' or '³' or '2' or '3' => :with_exponent
+  _                  | _                        => :no_unit
+}
+
 pub type Reader {
   stage: Stage = :nothing,
   // Marks that nothing follows aren't, so a question can end with an address.
@@ -74,6 +90,7 @@ pub type Reader {
   previous: Role = :other,
   follows_colon: Bool = false,
   amount: Amount = :neither,
+  unit: Unit = :no_unit,
   // It needs a slash or an @. ".git/config" is a path, but ".Next" is a period and a word.
   is_tentative: Bool = false,
   has_letter: Bool = false,
@@ -126,7 +143,7 @@ pub fn Reader.after(self, c: Char) -> Reader? {
 fn first(c: Char) -> Reader? {
   match role_of(c) {
     :digit => Reader { amount: :number }.after_compound(c)
-    :letter | :slash => Reader {}.after_compound(c)
+    :letter | :slash => Reader { unit: :ahead }.after_compound(c)
     else => Reader {
       stage: match c {
         ':' => :colon
@@ -145,13 +162,15 @@ fn first(c: Char) -> Reader? {
 
 fn Reader.after_compound(self, c: Char) -> Reader? {
   role = role_of(c)
+  amount = @amount_after(c, role)
   var next = Reader {
     ..self,
     stage: :compound,
     is_whole: false,
     previous: role,
     follows_colon: c == ':',
-    amount: @amount_after(c, role),
+    amount,
+    unit: if amount == :number { :ahead } else { unit_after(@unit, c) },
   }
 
   match role {
@@ -181,6 +200,7 @@ fn Reader.after_compound(self, c: Char) -> Reader? {
     // A scheme needs no host, as in "magnet:?xt=a" or "data:,a".
     :comma | :query if @follows_colon and @has_letter and c is '?' | ';' | ',' =>
       next.is_address = true
+    :comma if @unit == :with_exponent and not @is_address => return none
     :comma => if @previous != :digit and not @is_address { return none }
     :opening | :closing | :query if not @is_address => return none
     :opening => next.open_brackets += 1

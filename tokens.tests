@@ -20,6 +20,12 @@ test "a unit is cut off its number" {
   expect cut("A4 H2O 1.x") == "A4 H2O 1.x"
 }
 
+test "a comma ends a square or cubic unit, but no other word that ends in a digit" {
+  expect cut("m²,5 km3,5 1,5ft³,5") == "m² , 5 km3 , 5 1,5ft³ , 5"
+  whole = each("x²,5", "M2,5", "m4,5", "m23,5", "1m20,5", "ms2,5", "am2,5", "k2,5", "a.fr/m2,5")
+  expect texts(whole) == [whole]
+}
+
 test "a clock time or an address is one token, without the punctuation around it" {
   whole = each(
     "10:30",

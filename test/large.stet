@@ -21,6 +21,7 @@ fn main() -> u8 {
     check("smileys", "a :( b:-) ;- != ".repeat(copies), languages.french(), given_up: 0),
     check("almost smileys", ": - ) ".repeat(copies), tight, given_up: 2 * copies),
     check("one initial", "É-".repeat(10 * copies) + "P. Roux", languages.french(), given_up: 1),
+    check("areas and commas", "45m²,".repeat(3 * copies), languages.french(), given_up: 0),
     check("underscores", "_".repeat(15 * copies) + "a", languages.french(), given_up: 0),
     check("words that would merge", "a b ".repeat(5 * copies), tight, given_up: 10 * copies - 1),
   ]

@@ -2,7 +2,7 @@
 
 import nobreak { Profile, Respaced, respace, respace_html }
 import nobreak/languages { czech, english, french, german, polish }
-import ../helpers { visible }
+import ../helpers { Picks, prose, visible }
 
 // Returns the new text, and after it any bonds that were given up.
 fn shown(result: Respaced) -> Text {
@@ -93,4 +93,48 @@ test "a unit gets the same spaces with inline tags as without" {
   expect in_plain("45 m2", french()) == "45~m2"
   unit = each("m<sup>2</sup>", "m<sub>2</sub>", "<sup>m2</sup>", "<i>m</i><sup><b>2</b></sup>")
   expect in_html("45 {unit}", french()) == "45~{unit}"
+}
+
+test "a comma ends a square or cubic unit, as it ends any other" {
+  expect in_plain("45 m²,60 m² ,70 m²", french()) == "45~m²,60~m²,70~m²"
+  expect in_html("45m<sup>2</sup>,60 m<sup>3</sup>,5", french())
+    == "45m<sup>2</sup>,60~m<sup>3</sup>,5"
+  expect in_html("x<sup>2</sup>,5 kg", french()) == "x<sup>2</sup>,5 kg"
+  expect in_plain("9 m/s,then 9 m/s²,then", english()) == "9 m/s,then 9 m/s²,then"
+}
+
+// Each unit, and a plain one that's as long as it is with an exponent.
+const stand_ins: List<(Text, Text)> = [
+  ("mm", "kWh"),
+  ("cm", "kWh"),
+  ("dm", "kWh"),
+  ("m", "kg"),
+  ("km", "kWh"),
+  ("ft", "kWh"),
+  ("mi", "kWh"),
+  ("m/s", "km/h"),
+]
+
+// The first text is what's before "45", and the second is what's after its unit.
+fn expect_bonded_alike(before: Str, after: Str, profile: Profile) {
+  for (unit, plain) in stand_ins {
+    is_bonded = respace("{before}45 {plain}{after}", profile).text.contains("45\u{a0}")
+    for exponent in ["²", "³", "<sup>2</sup>", "<sup>3</sup>"] {
+      html = "{before}45 {unit}{exponent}{after}"
+      expect respace_html(html, profile).text.contains("45\u{a0}") == is_bonded
+    }
+  }
+}
+
+test "a number stays with it just where it would with a plain unit, whatever touches its end" {
+  endings = "|5|a|,|.|:|;|?|-|/|(|)|»| ".split('|').list()
+  profile = french(each(7, 30))
+  for first in endings {
+    for second in endings { expect_bonded_alike("à ", "{first}{second}5", profile) }
+  }
+}
+
+test "and in drawn prose, under any limit" (before: Picks, after: Picks, limit: u8) {
+  profiles = all_languages(Int(limit) % 16)
+  expect_bonded_alike(prose(before), prose(after), profiles[Int(limit) % profiles.size])
 }
