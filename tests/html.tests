@@ -182,3 +182,14 @@ test "the limit sees a space that had to stay" {
   expect shown("a <&nbsp;!y", english(5))
     == "a <&nbsp;!y [a|< too_long by short word at 1] [<|!y would_merge by punctuation at 3]"
 }
+
+test "a wbr doesn't cut an address or a clock time" {
+  start = "Voir https://example.org/<wbr>recherche?q=studio ou https:<WBR/>//example.org,"
+  expect shown("{start} à 10<wbr>:30!", french()) == "{start} à~10<wbr>:30^!"
+}
+
+test "a wbr doesn't end a run" {
+  expect shown("a big<wbr>gest", english(9)) == "a~big<wbr>gest"
+  expect shown("a big<wbr>gest", english(8))
+    == "a big<wbr>gest [a|biggest too_long by short word at 1]"
+}
