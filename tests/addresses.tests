@@ -1,6 +1,6 @@
 // Draws clock times and addresses from their parts, and puts them among drawn prose and rules.
 
-import nobreak { Profile, Rule, respace }
+import nobreak { Profile, Rule, respace, respace_html }
 import unicode
 import nobreak/languages
 import ../helpers { DrawnProfile, Picks, prose }
@@ -128,6 +128,22 @@ test "clock times and addresses come out as they went in, under any rules" (
     (_, from_address) = respace(text, profile).text.cut_text("§")
     (between, _) = (from_address else panic("a § was lost")).cut_text("§")
     expect between.contains(kept)
+  }
+}
+
+// What an author may put in an address, to style a part of it or to let it wrap.
+const unseen_markup: List<Text> = ["<wbr>", "<WBR/>", "<b>", "</span>", "<!-- ? -->"]
+
+test "so do they in HTML, with markup that a reader doesn't see at any place inside" (
+  sort: Sort,
+  rolls: [u8; 32],
+) {
+  address = drawn_address(sort, rolls)
+  for markup in unseen_markup {
+    for (at, _) in unicode.char_indices(address) {
+      html = "{address[..at]}{markup}{address[at..]}"
+      expect respace_html(html, everywhere).text == html
+    }
   }
 }
 
