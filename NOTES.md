@@ -1,9 +1,7 @@
 # Notes
 
 ## Open questions about the spec
-- Is it right that "45 m2" gets a bond too? The ticket on square and cubic units doesn't list a plain
-  digit as an exponent. But it bonds "45 m<sup>2</sup>", and rule 10 gives that the spaces of
-  "45 m2". So both are bonded. To bond only the first, rule 10 would need an exception for `sup`.
+None.
 
 ## Rules that must always hold
 1. Only spacing changes. Every other character stays, in order, and so do my line breaks.
@@ -21,7 +19,7 @@
     would make markup or a reference.
 11. Rules 1 to 8 hold for HTML too, as a reader sees it.
 12. A number stays with its square or cubic unit wherever it would stay with a plain unit of the same
-    length.
+    length. For "m/s²", that unit is "km/h".
 13. My exponents come out as I wrote them, and none is turned into another form.
 
 ## Other rules that a user would notice
@@ -57,7 +55,7 @@
   over the limit. It counts toward that run's length, unless it's at the run's start or end.
 - A line break between "10" and "kg" stays, and isn't listed as a bond that was given up.
 - A letter with its accents, or an emoji, counts as one character, and a soft hyphen as none. A
-  hyphen or a zero-width space doesn't end a run.
+  hyphen, a zero-width space or a `<wbr>` doesn't end a run.
 - If several removals would together make one token, as in "10 : 30", all of those spaces stay.
 - Of rules with equal priority, the first listed wins a gap. Of bonds with equal priority, the
   earlier is kept.
@@ -89,6 +87,7 @@ In HTML:
   "&#9;" and "&#10;" are a tab and a line break.
 - By rule 10, it doesn't matter which inline tags a unit's "2" or "3" is in, so "5 m<sub>2</sub>" and
   "5 <sup>m2</sup>" get a bond. A listed bond's side has no tags, so it shows "m<sup>2</sup>" as "m2".
+  And "m<sup>2,5</sup>" is read as "m2,5", which ends at its comma.
 - A reference that's read as one symbol is shown as it was written in a listed bond's sides.
 - If several removals would together make markup or a reference, as in "& amp ;", all of those
   spaces stay. As with any that would merge, that's settled before the limit is looked at.

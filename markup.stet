@@ -22,7 +22,7 @@ type Role = inline | code | preformatted | raw | other
 fn role_of(name: [u8]) -> Role {
   match name.lower_ascii() {
     "a" | "abbr" | "b" | "cite" | "del" | "em" | "i" | "ins" | "mark" | "q" | "s" | "small" | "span"
-      | "strong" | "sub" | "sup" | "time" | "u" => :inline
+      | "strong" | "sub" | "sup" | "time" | "u" | "wbr" => :inline
     "code" | "kbd" | "samp" => :code
     "pre" => :preformatted
     "script" | "style" | "textarea" => :raw

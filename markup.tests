@@ -12,9 +12,9 @@ fn shown(html: Str) -> Text {
     .join("")
 }
 
-const inline_names = "a abbr b cite del em i ins mark q s small span strong sub sup time u"
+const inline_names = "a abbr b cite del em i ins mark q s small span strong sub sup time u wbr"
 
-test "eighteen tags are inline, in either case" {
+test "nineteen tags are inline, in either case" {
   for name in "{inline_names} {inline_names.upper_ascii()}".words() {
     expect shown("<{name} x>é</{name}>") == "(<{name} x>)é(/</{name}>)"
   }

@@ -14,7 +14,7 @@ fn Part.is_space(self) -> Bool { @text.char_list() is [c] and is_space(c) }
 
 fn is_space(c: Char) -> Bool { unicode.category(c) == :space_separator }
 
-const start_tags: List<Text> = ["<b>", "<A href='a ?' title=\"> !\">", "<!-- 10 kg ? -->"]
+const start_tags: List<Text> = ["<b>", "<A href='a ?' title=\"> !\">", "<!-- 10 kg ? -->", "<wbr>"]
 const end_tags: List<Text> = ["</b>", "</SPAN >"]
 const breaks: List<Text> = ["<br>", "</p>", "<pre>a ? <b> b</pre>", "<script>a<b ?1 :2</script>"]
 
