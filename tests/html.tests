@@ -193,3 +193,9 @@ test "a wbr doesn't end a run" {
   expect shown("a big<wbr>gest", english(8))
     == "a big<wbr>gest [a|biggest too_long by short word at 1]"
 }
+
+test "the text of an option with no value is left alone, since a form sends it" {
+  html = `<select><option>10 kg</option><option data-value="x">Oui?<option VALUE="n">Non?`
+    + `<option title="a value=1">à 5 km</select> Fini?`
+  expect shown(html, french()) == html.replace("Non?", "Non^?").replace("Fini?", "Fini^?")
+}
