@@ -21,6 +21,7 @@ None.
 12. A number stays with its square or cubic unit wherever it would stay with a plain unit of the same
     length. For "m/s²", that unit is "km/h".
 13. My exponents come out as I wrote them, and none is turned into another form.
+14. An `option` sends the value that it sent before.
 
 ## Other rules that a user would notice
 - The addresses that are left alone are web, e-mail, network and file addresses. A postal address is
@@ -79,6 +80,9 @@ In HTML:
   takes in the rest of the input, as does an unfinished tag or comment. "<code/>" opens one too.
 - `script`, `style` and `textarea` hold no markup. The other four do, so a "</pre>" inside a comment,
   a quoted value or one of those three isn't an end tag. The one in "<pre>a<b</pre>" is.
+- The text of an `option` with no `value` runs to the next start or end tag of an `option`,
+  `optgroup`, `select` or `datalist`, or else to the end of the input. That holds even if the option
+  begins inside a `code` or `pre` element that ends sooner. `<option value>` has a value.
 - A rule may remove the space between a word and a `code`, `kbd` or `samp` element, since that never
   merges. A tab or a line break inside one counts as a character, and a tag as none.
 - A reference needs its ";", and its name is an ASCII letter and then any letters or digits. So

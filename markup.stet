@@ -12,12 +12,13 @@ pub type Sort =
   | inline           // A comment or an inline start tag, which the rules don't see.
   | inline_end       // An inline end tag, which they don't see either.
   | code             // A whole `code`, `kbd` or `samp` element.
-  | line_break       // Any other markup, or a whole `pre`, `script`, `style` or `textarea`.
+  // Any other markup, or a whole `pre`, `script`, `style`, `textarea` or `option` with no value.
+  | line_break
 
 pub data Item { source: Str, sort: Sort }
 
 // What a tag's name makes of it.
-type Role = inline | code | preformatted | raw | other
+type Role = inline | code | preformatted | raw | option | option_list | other
 
 fn role_of(name: [u8]) -> Role {
   match name.lower_ascii() {
@@ -26,6 +27,8 @@ fn role_of(name: [u8]) -> Role {
     "code" | "kbd" | "samp" => :code
     "pre" => :preformatted
     "script" | "style" | "textarea" => :raw
+    "option" => :option
+    "optgroup" | "select" | "datalist" => :option_list
     else => :other
   }
 }
@@ -39,8 +42,8 @@ pub Items is Iterator {
     var item = try first_part(@rest)
     if item.sort is :code | :line_break
         and start_tag_name(@rest) is some(name)
-        and role_of(name) is :code | :preformatted {
-      item.source = @rest[..element_size(@rest, name)]
+        and role_of(name) is :code | :preformatted | :option {
+      item.source = @rest[..kept_size(@rest)]
     }
 
     @rest = @rest[item.source.size..]
@@ -104,7 +107,7 @@ fn first_markup(html: Str) -> Item {
 
   is_end = html[1] == '/'
   name = name_at(html, if is_end { 2 } else { 1 })
-  source = html[..tag_end(html, 0)]
+  source = html[..read_tag(html, 0).end]
   match role_of(name) {
     :inline => Item { source, sort: if is_end { :inline_end } else { :inline } }
     :code if not is_end => Item { source, sort: :code }
@@ -138,16 +141,26 @@ fn start_tag_name(html: [u8]) -> [u8]? {
   if html is ['<', first, ..] and first.is_letter() { name_at(html, 1) } else { none }
 }
 
-// Returns where the tag at `start` ends. A quote only begins a value after an attribute's "=", so
-// the one in <a title=it's> doesn't.
-fn tag_end(html: [u8], start: Size) -> Size {
-  var at = next_in(html, start + 2, ends_tag_name)
+fn end_tag_name(html: [u8]) -> [u8]? {
+  if html is ['<', '/', first, ..] and first.is_letter() { name_at(html, 2) } else { none }
+}
+
+// Where a tag ends, and whether it has an attribute that's named "value".
+data Tag { end: Size, has_value: Bool }
+
+// Reads the tag at `start`. A quote only begins a value after an attribute's "=", so the one in
+// <a title=it's> doesn't.
+fn read_tag(html: [u8], start: Size) -> Tag {
+  var at = next_in(html, start + 2, ends_tag_name), has_value = false
   loop {
     at = html.skip(at, between_attributes)
-    if at == html.size { return at }
-    if html[at] == '>' { return at + 1 }
+    if at == html.size { return Tag { end: at, has_value } }
+    if html[at] == '>' { return Tag { end: at + 1, has_value } }
 
-    at = html.skip(next_in(html, at + 1, ends_attribute_name), blanks)
+    name_end = next_in(html, at + 1, ends_attribute_name)
+    if html[at..name_end].equals_no_case_ascii("value") { has_value = true }
+
+    at = html.skip(name_end, blanks)
     if html.get(at) != '=' { continue }
 
     at = html.skip(at + 1, blanks)
@@ -170,25 +183,44 @@ fn starts_with_end_tag(html: [u8], name: [u8]) -> Bool {
 // Returns where an element that holds no markup ends, if its contents begin at `start`.
 fn raw_end(html: [u8], start: Size, name: [u8]) -> Size {
   for at in start..html.size {
-    if starts_with_end_tag(html[at..], name) { return tag_end(html, at) }
+    if starts_with_end_tag(html[at..], name) { return read_tag(html, at).end }
   }
 
   html.size
 }
 
-// Returns the size of the element that `html` begins with, which may have markup in it.
-fn element_size(html: Str, name: [u8]) -> Size {
-  end_tag = concat(["</", name, ">"])
-  var size: Size = 0
+// Returns the size of the element that `html` begins with, which may have markup in it. An option
+// with a value is just its start tag. One without is kept whole, since a form sends its text. If
+// such an option and another element overlap, it goes on until both have ended.
+fn kept_size(html: Str) -> Size {
+  var size: Size = 0, element: [u8]? = none, is_in_option = false
   while first_part(html[size..]) is some(part) {
     size += part.source.size
-
-    // A stray "<", as in "<code>a<b</code>", begins a tag that ends with the end tag.
-    if starts_with_end_tag(part.source, name)
-        or part.source.bytes.ends_with_no_case_ascii(end_tag) {
-      break
-    }
+    if element is none { element = opened_element(part.source) }
+    if element is some(name) and ends_element(part.source, name) { element = none }
+    is_in_option = opens_kept_option(part.source) else is_in_option
+    if element is none and not is_in_option { break }
   }
 
   size
+}
+
+fn opened_element(part: [u8]) -> [u8]? {
+  name = try start_tag_name(part)
+  if role_of(name) is :code | :preformatted { name } else { none }
+}
+
+// A stray "<", as in "<code>a<b</code>", begins a tag that ends with the end tag.
+fn ends_element(part: [u8], name: [u8]) -> Bool {
+  starts_with_end_tag(part, name)
+    or (part.starts_with("<") and part.ends_with_no_case_ascii(concat(["</", name, ">"])))
+}
+
+// For a tag that ends an option's text, returns whether it begins an option with no value.
+fn opens_kept_option(part: [u8]) -> Bool? {
+  match role_of(try (start_tag_name(part) else end_tag_name(part))) {
+    :option => start_tag_name(part) is not none and not read_tag(part, 0).has_value
+    :option_list => false
+    else => none
+  }
 }

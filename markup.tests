@@ -70,6 +70,24 @@ test "what's inside other markup isn't an end tag, but a script holds no markup"
   expect shown("<script><!--</script>a") == "|<script><!--</script>|a"
 }
 
+test "an option with no value runs to the next tag of an option or a list of them" {
+  start = each("<option>", "<OPTION/>", "<option a=value>", "<option =value>", "<option values>")
+  inside = each("a ?", "<p>a<b>", "<!-- </option> -->a", "<options>a", "a<b</option>b")
+  end = "<{each("/option", "option value", "optgroup", "/optgroup", "select", "/DATALIST")}>"
+  expect shown("{start}{inside}{end}a") == "|{start}{inside}{end}|a"
+  expect shown("{start}{inside}") == "|{start}{inside}|"
+}
+
+test "an option with a value is only its tag" {
+  tag = each("<option value>", "<option/VALUE=''>", "<option a='>'value = b c>")
+  expect shown("{tag}a") == "|{tag}|a"
+}
+
+test "an option and an element that overlap are both kept" {
+  both = each("<option><pre></option>a</pre>", "<pre><option></pre>a</option>")
+  expect shown("{both}b") == "|{both}|b"
+}
+
 test "what's never closed takes in the rest" {
   start =
     each("<b", "</b", "<b x='>", "<!-- >", "<!", "<?", "<code>", "<code/>", "<pre>", "<style>")

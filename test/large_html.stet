@@ -25,6 +25,8 @@ fn main() -> u8 {
     check("unfinished tags", "<a b='".repeat(many), french, given_up: 0),
     check("unfinished comments", "<!-- >".repeat(many), french, given_up: 0),
     check("unclosed code", "à " + "<code>a".repeat(many), french, given_up: 1),
+    check("options", "<option>a?<option value>a?".repeat(many), french, given_up: 0),
+    check("overlapping options", "<option><pre></option></pre>".repeat(many), french, given_up: 0),
     check("almost end tags", "<script>" + "</scrip".repeat(many), french, given_up: 0),
     check("touching code", "<code>a</code>".repeat(many) + "?", french, given_up: 1),
     check("a chain of code", "<kbd>a</kbd> ".repeat(6 * copies), tight, given_up: copies / 5 - 1),
