@@ -22,6 +22,7 @@ None.
     length. For "m/s²", that unit is "km/h".
 13. My exponents come out as I wrote them, and none is turned into another form.
 14. An `option` sends the value that it sent before.
+15. The time grows in step with the input, whatever the text.
 
 ## Other rules that a user would notice
 - The addresses that are left alone are web, e-mail, network and file addresses. A postal address is
@@ -69,7 +70,8 @@ None.
   "14 h30" gets no bond, since "h30" is one word.
 - The language profiles only add a space for French punctuation and "%", so "10kg" stays as it is.
 - A comma ends a square or cubic unit as it ends "kg", so "45 m²,60 m²" has two bonds. But "m/s²"
-  looks like an address, as "m/s" and "km/h" do, so "9 m/s²,then" has none.
+  looks like an address, as "m/s" and "km/h" do, so "9 m/s²,then" has none. The comma also ends one
+  after "_", "." or "~", so "_m2,5/a" is no more a path than "_kg,5/a" is.
 
 In HTML:
 - A tag begins with "<" or "</" and an ASCII letter, and ends at the first ">" outside a quoted

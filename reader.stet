@@ -104,6 +104,10 @@ pub type Reader {
   has_open_quote: Bool = false,
 }
 
+// Every word or number is read from here, even one that punctuation has led up to, as in "_m2,". So
+// that reader stops where the word's own would. If it went on, each "_" could read all that's left.
+const before_word = Reader { amount: :number, unit: :ahead }
+
 pub fn Reader.new() -> Reader { Reader {} }
 
 pub fn Reader.can_end(self) -> Bool { @is_whole and not @is_tentative and @amount != :with_unit }
@@ -124,10 +128,11 @@ pub fn Reader.after(self, c: Char) -> Reader? {
     :colon if c == ':' => Reader { follows_colon: true }.after_compound(c)
     :dot if c == '.' => Reader { stage: :dots }
     :dot | :dots | :tilde if role_of(c) == :slash => Reader { is_sure: true }.after_compound(c)
-    :dot | :tilde if role_of(c) == :letter => Reader { is_tentative: true }.after_compound(c)
+    :dot | :tilde if role_of(c) == :letter =>
+      Reader { ..before_word, is_tentative: true }.after_compound(c)
     :underscore if c == '_' => Reader { stage: :underscores }
     :underscore | :underscores if role_of(c) is :letter | :digit =>
-      Reader { is_tentative: true }.after_compound(c)
+      Reader { ..before_word, is_tentative: true }.after_compound(c)
     :in_brackets if c.to_digit(16) is not none or c is ':' | '.' => Reader { stage: :in_brackets }
     :in_brackets if c == '%' => Reader { stage: :in_zone }
     :in_zone if role_of(c) is :letter | :digit | :connector or c == '.' => Reader {
@@ -142,8 +147,7 @@ pub fn Reader.after(self, c: Char) -> Reader? {
 
 fn first(c: Char) -> Reader? {
   match role_of(c) {
-    :digit => Reader { amount: :number }.after_compound(c)
-    :letter | :slash => Reader { unit: :ahead }.after_compound(c)
+    :digit | :letter | :slash => before_word.after_compound(c)
     else => Reader {
       stage: match c {
         ':' => :colon

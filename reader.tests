@@ -40,16 +40,14 @@ fn is_worse(a: Found, b: Found) -> Bool {
 
 const most_rereads = 16
 
-// There are only so many ways for readers to stand, so this tries texts of every length.
-test "no character of any text is read more than a few times" {
-  set_time_limit(120s)
+// Returns a text whose end too many readers reach. There are only so many ways for readers to
+// stand, so this tries texts of every length.
+fn text_that_stalls() -> Text? {
   start = Readers { current: Reader.new(), past_their_end: [] }
   var seen = Set.of([start]), waiting = Heap<Found>()
   waiting.push(Found { text: "", readers: start }, is_worse)
   while waiting.pop(is_worse) is some(Found { text, readers }) {
-    if readers.past_their_end.size > most_rereads {
-      panic("too many readers reach the end of {text}")
-    }
+    if readers.past_their_end.size > most_rereads { return text }
 
     for c in alphabet.chars {
       for next in readers.after(c) {
@@ -60,4 +58,11 @@ test "no character of any text is read more than a few times" {
       }
     }
   }
+
+  none
+}
+
+test "no character of any text is read more than a few times" {
+  set_time_limit(120s)
+  expect text_that_stalls() == none
 }

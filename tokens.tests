@@ -22,7 +22,19 @@ test "a unit is cut off its number" {
 
 test "a comma ends a square or cubic unit, but no other word that ends in a digit" {
   expect cut("m²,5 km3,5 1,5ft³,5") == "m² , 5 km3 , 5 1,5ft³ , 5"
-  whole = each("x²,5", "M2,5", "m4,5", "m23,5", "1m20,5", "ms2,5", "am2,5", "k2,5", "a.fr/m2,5")
+  expect cut("_m2,5/a .m²,5/a ~45m²,5/a") == "_ m2 , 5/a . m² , 5/a ~ 45m² , 5/a"
+  whole = each(
+    "_x2,5/a",
+    "x²,5",
+    "M2,5",
+    "m4,5",
+    "m23,5",
+    "1m20,5",
+    "ms2,5",
+    "am2,5",
+    "k2,5",
+    "a.fr/m2,5",
+  )
   expect texts(whole) == [whole]
 }
 
