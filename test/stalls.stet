@@ -6,7 +6,7 @@ import nobreak/languages
 fn main() -> u8 {
   // The smaller count comes first, so that a stall is reported in seconds and not in minutes.
   for copies in [10_000, 75_000] {
-    for piece in "_m2, .m², _45m²,".words() {
+    for piece in "_m2, .m², _45m², a-- a...".words() {
       text = piece.repeat(copies)
       name = "{piece} {copies} times"
       if not is_quick(name, text, () => respace(text, languages.english())) { return 1 }

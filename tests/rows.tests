@@ -1,0 +1,48 @@
+// Typed dashes and ellipses, each of which is one mark. A ~ is an unbreakable space, and a ^ is a
+// narrow one.
+
+import nobreak { Profile, Rule, one_of, respace }
+import nobreak/languages { english, french, polish }
+import ../helpers { visible }
+
+// Returns the new text, once it has seen that nothing is listed and a second pass changes nothing.
+fn shown(text: Str, profile: Profile) -> Text {
+  result = respace(text, profile)
+  expect result.given_up == [] and respace(result.text, profile) == result
+  visible(result.text)
+}
+
+fn before_listed(list: Str, limit: Size = 30) -> Profile {
+  rule = Rule {
+    name: "row",
+    right: one_of(list),
+    spacing: :unbreakable,
+    priority: 0,
+    inserts: true,
+  }
+
+  Profile { rules: [rule], limit }
+}
+
+test "the rules see the words beside a row" {
+  expect shown("It weighed 10 kg--a lot, said--Mr. Smith", english())
+    == "It weighed 10~kg--a~lot, said--Mr.~Smith"
+  expect shown("Tak...a potem", polish()) == "Tak...a~potem"
+  expect shown("Quoi...vraiment?Non", french()) == "Quoi...vraiment^?Non"
+}
+
+test "a rule matches a row if it lists just that one" {
+  expect shown("wait...what a--b c---d", before_listed("-- ...")) == "wait~...what a~--b c---d"
+  expect shown("a --- b", before_listed("-- ---")) == "a~--- b"
+}
+
+test "a row in an address is part of it" {
+  address = each("xn--caf-dma.fr", "jean--luc@a.fr", "https://a.fr/x--y", "a.fr/v1...v2?x=1")
+  expect shown(address, before_listed("-- ...")) == address
+}
+
+test "a row counts toward the limit with all its characters" {
+  row = each("--", "-----", "...", "....")
+  expect shown("a {row}b", before_listed(row, 3 + row.size)) == "a~{row}b"
+  expect respace("a {row}b", before_listed(row, 2 + row.size)).given_up.size == 1
+}
