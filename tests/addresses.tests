@@ -31,9 +31,13 @@ fn Dice.clock_time(edit self) -> Text {
   }
 }
 
-fn Dice.name(edit self) -> Text { @pick("a J kg 10 1password 3m x-y a_b exämple e\u{301} мир") }
+fn Dice.name(edit self) -> Text {
+  @pick("a J kg 10 1password 3m x-y a_b exämple e\u{301} мир xn--caf-dma r3---sn 1--2--3m--a")
+}
 
-fn Dice.domain(edit self) -> Text { "{@pick("∅ www. 1.")}{@name()}.{@pick("fr com co.uk")}" }
+fn Dice.domain(edit self) -> Text {
+  "{@pick("∅ www. 1.")}{@name()}.{@pick("fr com co.uk xn--p1ai")}"
+}
 
 fn Dice.ipv4(edit self) -> Text { "{@below(256)}.{@below(256)}.{@below(256)}.{@below(256)}" }
 
@@ -59,7 +63,7 @@ fn Dice.web_address(edit self) -> Text {
     else => "http://{@network_address()}"
   }
 
-  path = @pick("∅ / /a /~ann/ /a;b,c /a_(b) /a%20b /1,5 /a:b!c /@ann /$x*y")
+  path = @pick("∅ / /a /~ann/ /a;b,c /a_(b) /a%20b /1,5 /a:b!c /@ann /$x*y /x--y /v1...v2")
   "{start}{path}{@pick("∅ ?a ?q= ?a=1&b[]=2 ?a=b;c ?a=x|y ?t=10:30")}{@pick("∅ # #top #!/a")}"
 }
 
@@ -76,8 +80,8 @@ fn Dice.email_address(edit self) -> Text {
 
 fn Dice.file_address(edit self) -> Text {
   slash = @pick(`/ \`)
-  start = @pick("∅ . .. ../.. ~ ~ann .git _build __a__ _2027 C: src {slash}server")
-  "{start}{slash}{@pick("∅ a.txt .a 10kg a,b a(1).txt *.stet")}{@pick("∅ {slash}")}"
+  start = @pick("∅ . .. ../.. ~ ~ann .git _build __a__ _2027 C: src a--b _a--b {slash}server")
+  "{start}{slash}{@pick("∅ a.txt .a 10kg a,b a(1).txt *.stet a--b")}{@pick("∅ {slash}")}"
 }
 
 type Sort = clock_time | web | hostless | email | network | file

@@ -2,8 +2,8 @@
 // narrow one.
 
 import nobreak { Profile, Rule, one_of, respace }
-import nobreak/languages { english, french, polish }
-import ../helpers { visible }
+import nobreak/languages { czech, english, french, german, polish }
+import ../helpers { Picks, visible }
 
 // Returns the new text, once it has seen that nothing is listed and a second pass changes nothing.
 fn shown(text: Str, profile: Profile) -> Text {
@@ -45,4 +45,40 @@ test "a row counts toward the limit with all its characters" {
   row = each("--", "-----", "...", "....")
   expect shown("a {row}b", before_listed(row, 3 + row.size)) == "a~{row}b"
   expect respace("a {row}b", before_listed(row, 2 + row.size)).given_up.size == 1
+}
+
+// None of these looks like an address. A ¤ stands for a row.
+const words = "a|w|à|kg|m²|Smith|e-mail|it's|10|3,14|2.5|2.5kg|10kg|10:30|Mr. X|J. R|_a"
+const joints = "¤|¤|¤|¤|¤| | | ¤|¤ | ¤ |?|¤?|!¤|,¤|¤»|)¤(|:¤| , "
+
+fn one_from(list: Str, pick: u8) -> Text {
+  options = list.split('|').list()
+  options[Int(pick) % options.size]
+}
+
+// It has no limit, since a row is longer than the mark that it's typed for.
+const everywhere = Profile {
+  rules: [Rule { name: "everywhere", spacing: :narrow, priority: 0, inserts: true }],
+  limit: 1_000_000,
+}
+
+test "prose gets the same spaces with a row as with a real dash" (picks: Picks, extra: u8) {
+  text = picks.chunks(2)
+    .map(pair => one_from(words, pair[0]) + one_from(joints, pair[pair.size - 1]))
+    .join("")
+  more = Int(extra) % 4
+  most = everywhere.limit
+  for profile in [
+    everywhere,
+    english(most),
+    french(most),
+    german(most),
+    czech(most),
+    polish(most),
+  ] {
+    with_dashes = shown(text.replace("¤", "—"), profile)
+    for row in ["-".repeat(2 + more), ".".repeat(3 + more), "\u{2010}\u{2011}"] {
+      expect shown(text.replace("¤", row), profile) == with_dashes.replace("—", row)
+    }
+  }
 }
