@@ -27,6 +27,8 @@ None.
 ## Other rules that a user would notice
 - The addresses that are left alone are web, e-mail, network and file addresses. A postal address is
   ordinary text.
+- "10--20" is two numbers and a mark, and "Dr..." has no "Dr." in it. A row of hyphens may have U+2010
+  and U+2011 in it. A space stays if removing it would make or lengthen a row, as in ". . .".
 - "9am", "10.30am", "9h" and "14 h 30" are numbers and units, like "9kg", so a caller's rule that
   inserts a space would part "9am". "9:30am" and "9h30" are clock times.
 - A period, colon, slash, hyphen, apostrophe or any of "@_+&=#%~*" with letters or digits touching

@@ -4,7 +4,7 @@ import ./nobreak { Pattern, Profile, Rule, Spacing, one_of }
 
 const spaces = " | | | | | | | | | |  |\u{a0}|\u{202f}|\u{2009}|\n|\t"
 const words = "a|w|J|R|M|Smith|mot|kg|h|com|http|extraordinary|1|10|30|10:30|a.b/c?d"
-const marks = ".|.|,|:|:|;|?|!|/|@|-|'|%|=|(|)|«|»|::|[|]:|[::1]:|~|\\|../"
+const marks = ".|.|,|:|:|;|?|!|/|@|-|'|%|=|(|)|«|»|::|[|]:|[::1]:|~|\\|../|--|..."
 const smileys = ":)|:-(|;)|!=|:-|;-"
 const oddities = "e\u{301}|\u{301}|\u{ad}|🇫|👩|\u{200d}"
 

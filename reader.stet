@@ -47,6 +47,8 @@ type Stage =
   | nothing
   | mark      // A whole token, which is one character, a smiley or "!=".
   | compound  // Letters and digits, with the marks that join them, as in "ann@example.com".
+  | hyphens   // One hyphen, or a row of them.
+  | periods   // A row of three or more.
   // These may turn out to be a smiley or "!=".
   | colon     // As in ":)". It may also begin an address, as in "::1".
   | colon_hyphen
@@ -83,6 +85,29 @@ table unit_after(unit: Unit, c: Char) -> Unit {
   _                  | _                        => :no_unit
 }
 
+// How much of a typed dash or ellipsis a word ends with.
+type Row = no_row | one_hyphen | hyphens | one_period | two_periods | periods
+
+fn row_after(row: Row, c: Char) -> Row {
+  if is_hyphen(c) {
+    return if row is :one_hyphen | :hyphens { :hyphens } else { :one_hyphen }
+  }
+
+  if c != '.' { return :no_row }
+
+  match row {
+    :one_period => :two_periods
+    :two_periods | :periods => :periods
+    else => :one_period
+  }
+}
+
+fn is_hyphen(c: Char) -> Bool { c is '-' | '‐' | '‑' }
+
+// The most rows that may come before an address shows itself, as two do in "a--b--c.fr". With no
+// limit, each word of "a--a--a--" would be read to the end of the text.
+const most_rows = 3
+
 pub type Reader {
   stage: Stage = :nothing,
   // Marks that nothing follows aren't, so a question can end with an address.
@@ -91,6 +116,8 @@ pub type Reader {
   follows_colon: Bool = false,
   amount: Amount = :neither,
   unit: Unit = :no_unit,
+  // Only marks have come since a number and its unit. "2.5kg" is no address, though "2.5kg.fr" is.
+  follows_unit: Bool = false,
   // It needs a slash or an @. ".git/config" is a path, but ".Next" is a period and a word.
   is_tentative: Bool = false,
   has_letter: Bool = false,
@@ -102,6 +129,8 @@ pub type Reader {
   periods: Int = 0,  // Three of them between digits make an address, as in "10.0.0.1".
   open_brackets: Int = 0,
   has_open_quote: Bool = false,
+  row: Row = :no_row,
+  rows: Int = 0,  // Those before any sign of an address. The token can only have them if it's one.
 }
 
 // Every word or number is read from here, even one that punctuation has led up to, as in "_m2,". So
@@ -110,7 +139,9 @@ const before_word = Reader { amount: :number, unit: :ahead }
 
 pub fn Reader.new() -> Reader { Reader {} }
 
-pub fn Reader.can_end(self) -> Bool { @is_whole and not @is_tentative and @amount != :with_unit }
+pub fn Reader.can_end(self) -> Bool {
+  @is_whole and not @is_tentative and @amount != :with_unit and (@rows == 0 or @is_address)
+}
 
 // Reads one more character, or returns none if the token can't have it.
 pub fn Reader.after(self, c: Char) -> Reader? {
@@ -126,7 +157,9 @@ pub fn Reader.after(self, c: Char) -> Reader? {
     :semicolon | :semicolon_hyphen if c == ')' => Reader { stage: :mark, is_whole: true }
     :exclamation if c == '=' => Reader { stage: :mark, is_whole: true }
     :colon if c == ':' => Reader { follows_colon: true }.after_compound(c)
+    :hyphens if is_hyphen(c) => self
     :dot if c == '.' => Reader { stage: :dots }
+    :dots | :periods if c == '.' => Reader { stage: :periods, is_whole: true }
     :dot | :dots | :tilde if role_of(c) == :slash => Reader { is_sure: true }.after_compound(c)
     :dot | :tilde if role_of(c) == :letter =>
       Reader { ..before_word, is_tentative: true }.after_compound(c)
@@ -157,6 +190,7 @@ fn first(c: Char) -> Reader? {
         '~' => :tilde
         '_' => :underscore
         '[' => :in_brackets
+        _ if is_hyphen(c) => :hyphens
         else => :mark
       },
       is_whole: true,
@@ -165,6 +199,9 @@ fn first(c: Char) -> Reader? {
 }
 
 fn Reader.after_compound(self, c: Char) -> Reader? {
+  row = row_after(@row, c)
+  if row is :hyphens | :periods and (not @is_address or @follows_unit) { return @after_row(row) }
+
   role = role_of(c)
   amount = @amount_after(c, role)
   var next = Reader {
@@ -173,8 +210,14 @@ fn Reader.after_compound(self, c: Char) -> Reader? {
     is_whole: false,
     previous: role,
     follows_colon: c == ':',
+    row,
     amount,
     unit: if amount == :number { :ahead } else { unit_after(@unit, c) },
+    follows_unit: if role is :letter | :digit | :slash {
+      amount == :with_unit
+    } else {
+      @follows_unit
+    },
   }
 
   match role {
@@ -224,6 +267,14 @@ fn Reader.after_compound(self, c: Char) -> Reader? {
   }
 
   next
+}
+
+// What follows a row has to look like an address by itself, so "2.5--a" and "kg--2.5" don't.
+fn Reader.after_row(self, row: Row) -> Reader? {
+  rows = if row == @row { @rows } else { @rows + 1 }
+  if rows > most_rows { return none }
+
+  Reader { ..before_word, stage: :compound, is_tentative: @is_tentative, row, rows }
 }
 
 fn Reader.amount_after(self, c: Char, role: Role) -> Amount {

@@ -9,9 +9,14 @@ data Readers { current: Reader, past_their_end: List<Reader> }
 const alphabet = "axkftm12/.:@-_~=%,()[]?!;«»—\u{200d}"
 
 // A reader asks only whether it has seen three periods, and whether a bracket is open. Two open
-// brackets are enough to try that.
+// brackets are enough to try that. Its first row counts as its last, which keeps the search small.
 fn Reader.reduced(self) -> Reader {
-  Reader { ..self, periods: min(@periods, 3), open_brackets: min(@open_brackets, 2) }
+  Reader {
+    ..self,
+    periods: min(@periods, 3),
+    open_brackets: min(@open_brackets, 2),
+    rows: if @rows > 0 { max(@rows, most_rows) } else { 0 },
+  }
 }
 
 // Returns each way that things may stand after `c`, which may or may not begin a token.

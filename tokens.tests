@@ -11,7 +11,7 @@ test "punctuation is cut off words and numbers" {
 }
 
 test "a period or a tilde is only taken into a path" {
-  expect cut(".NET ... ~ann ~1/2") == ". NET . . . ~ ann ~ 1/2"
+  expect cut(".NET ... ~ann ~1/2") == ". NET ... ~ ann ~ 1/2"
 }
 
 test "a unit is cut off its number" {

@@ -22,6 +22,8 @@ fn main() -> u8 {
     check("almost smileys", ": - ) ".repeat(copies), tight, given_up: 2 * copies),
     check("one initial", "É-".repeat(10 * copies) + "P. Roux", languages.french(), given_up: 1),
     check("areas and commas", "45m²,".repeat(3 * copies), languages.french(), given_up: 0),
+    check("two rows", "a" + "-".repeat(9 * copies) + ".".repeat(9 * copies), tight, given_up: 0),
+    check("rows and words", "_a--b...".repeat(2 * copies), languages.french(), given_up: 0),
     check("underscores", "_".repeat(15 * copies) + "a", languages.french(), given_up: 0),
     check("words that would merge", "a b ".repeat(5 * copies), tight, given_up: 10 * copies - 1),
   ]

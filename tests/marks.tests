@@ -11,11 +11,12 @@ fn everywhere(spacing: Spacing) -> Profile {
   Profile { rules: [Rule { name: "everywhere", spacing, priority: 0, inserts: true }], limit: 100 }
 }
 
-// Cuts a text of punctuation into the seven, and the single characters that are left.
+// Cuts a text of punctuation into the seven, rows of hyphens, and the single characters that are
+// left.
 fn marks_of(text: Str) -> List<Text> {
   var marks = List<Text>(), rest = text.trim_start()
   while not rest.is_empty() {
-    size = seven.first_where(mark => rest.starts_with(mark))?.size else 1
+    size = seven.first_where(mark => rest.starts_with(mark))?.size else max(rest.skip(0, "-"), 1)
     marks.push(rest[..size])
     rest = rest[size..].trim_start()
   }
@@ -23,7 +24,7 @@ fn marks_of(text: Str) -> List<Text> {
   marks
 }
 
-test "in any four of their characters, just the seven are kept whole, and none is ever made" {
+test "in any four of their characters, just the seven and rows are whole, and none is ever made" {
   var texts: List<Text> = [""]
   for _ in 0..4 {
     texts = texts.flat_map(text => ":;-()!=".char_list().map(c => "{text}{c}"))

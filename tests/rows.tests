@@ -49,7 +49,7 @@ test "a row counts toward the limit with all its characters" {
 
 // None of these looks like an address. A ¤ stands for a row.
 const words = "a|w|à|kg|m²|Smith|e-mail|it's|10|3,14|2.5|2.5kg|10kg|10:30|Mr. X|J. R|_a"
-const joints = "¤|¤|¤|¤|¤| | | ¤|¤ | ¤ |?|¤?|!¤|,¤|¤»|)¤(|:¤| , "
+const joints = "¤|¤|¤|¤|¤| | | ¤|¤ | ¤ |? |¤? |!¤|,¤|¤»|)¤(|:¤| , "
 
 fn one_from(list: Str, pick: u8) -> Text {
   options = list.split('|').list()
@@ -81,4 +81,18 @@ test "prose gets the same spaces with a row as with a real dash" (picks: Picks, 
       expect shown(text.replace("¤", row), profile) == with_dashes.replace("—", row)
     }
   }
+}
+
+test "a word that looks like an address on either side of a row keeps it, as README.md says" {
+  whole = each("km/h--a", "U.S.--a", "said--J.R.R", "see...www.a.fr", "a--b--c--d.fr")
+  expect shown(whole, everywhere) == whole
+  expect shown("a--b--c--d--e.fr", everywhere) == "a^--^b--c--d--e.fr"
+  expect shown("a.fr/--b--c--d--e--", everywhere) == "a.fr/--b--c--d--e^--"
+}
+
+test "a space stays, and is listed, if removing it would make a row" {
+  tight = Profile { rules: [Rule { name: "tight", spacing: :absent, priority: 0 }], limit: 30 }
+  text = each("- -", ". . .", "-- -")
+  result = respace(text, tight)
+  expect result.text == text and result.given_up.size == text.count(" ")
 }
