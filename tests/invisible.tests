@@ -1,9 +1,10 @@
 // Direction marks, word joiners, zero-width spaces and soft hyphens, which the rules don't see. A ~
 // is an unbreakable space, and a ^ is a narrow one.
 
-import nobreak { GivenUp, Profile, Rule, one_of, respace, respace_html }
+import nobreak { GivenUp, Profile, Respaced, Rule, one_of, respace, respace_html }
+import unicode
 import nobreak/languages { english, french }
-import ../helpers { visible }
+import ../helpers { DrawnProfile, Picks, prose, visible }
 
 const references: List<(Text, Text)> = [
   ("&lrm;", "\u{200e}"),
@@ -63,4 +64,55 @@ test "nor does one inside a word, and they count as no characters" {
       reason: :too_long,
     },
   ]
+}
+
+const invisibles =
+  "\u{ad}\u{61c}\u{200b}\u{200e}\u{200f}\u{202a}\u{202c}\u{202e}\u{2060}\u{2066}\u{2069}\u{feff}"
+
+fn is_invisible(c: Char) -> Bool { invisibles.chars.has(c) }
+
+fn cleaned(text: Str) -> Text { Text.from_chars(text.chars.filter(c => not is_invisible(c))) }
+
+// Puts invisible characters at drawn places in `text`.
+fn sprinkled(text: Str, places: [u8]) -> Text {
+  options = invisibles.char_list()
+  var pieces = text.chars.map(c => "{c}") + [""]
+  for i, place in places {
+    pieces[Int(place) % pieces.size].insert(0, "{options[i % options.size]}")
+  }
+
+  pieces.join("")
+}
+
+// What a reader sees of a result.
+fn as_seen(result: Respaced) -> Respaced {
+  Respaced {
+    text: cleaned(result.text),
+    given_up: result.given_up.map(bond => GivenUp {
+      ..bond,
+      at: cleaned(result.text[..bond.at]).size,
+      left: cleaned(bond.left),
+      right: cleaned(bond.right),
+    }),
+  }
+}
+
+fn without_spaces(text: Str) -> List<Char> {
+  text.chars.filter(c => unicode.category(c) != :space_separator)
+}
+
+test "wherever they are, a reader sees what the text gives without them" (
+  picks: Picks,
+  places: Picks,
+  drawn: DrawnProfile,
+) {
+  clean = cleaned(prose(picks))
+  text = sprinkled(clean, places)
+  for profile in [drawn.profile(), french(8), english(8)] {
+    result = respace(text, profile)
+    expect as_seen(result) == respace(clean, profile)
+    expect without_spaces(result.text) == without_spaces(text)
+    expect respace(result.text, profile) == result
+    expect respace_html(text, profile) == result
+  }
 }
