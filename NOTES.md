@@ -23,6 +23,7 @@ None.
 13. My exponents come out as I wrote them, and none is turned into another form.
 14. An `option` sends the value that it sent before.
 15. The time grows in step with the input, whatever the text.
+16. A reader sees the same spaces whether or not my text has invisible characters.
 
 ## Other rules that a user would notice
 - The addresses that are left alone are web, e-mail, network and file addresses. A postal address is
@@ -58,8 +59,13 @@ None.
 - A no-break space that came with the text stays if no rule matches its gap, even in a run that's
   over the limit. It counts toward that run's length, unless it's at the run's start or end.
 - A line break between "10" and "kg" stays, and isn't listed as a bond that was given up.
-- A letter with its accents, or an emoji, counts as one character, and a soft hyphen as none. A
-  hyphen, a zero-width space or a `<wbr>` doesn't end a run.
+- A letter with its accents, or an emoji, counts as one character. A hyphen, a zero-width space or a
+  `<wbr>` doesn't end a run.
+- The invisible characters are U+00AD, U+200B, the word joiners U+2060 and U+FEFF, and the direction
+  marks U+061C, U+200E, U+200F, U+202A to U+202E and U+2066 to U+2069. `one_of` ignores them in its
+  list too.
+- A gap's new space takes the place of its first old one, among any invisible characters. If it had
+  none, the new one goes before them if a letter or a digit follows, and otherwise after them.
 - If several removals would together make one token, as in "10 : 30", all of those spaces stay.
 - Of rules with equal priority, the first listed wins a gap. Of bonds with equal priority, the
   earlier is kept.

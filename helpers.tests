@@ -1,6 +1,6 @@
 // Generated profiles, and prose that's dense in the things that rules and tokens depend on.
 
-import ./nobreak { Pattern, Profile, Rule, Spacing, one_of }
+import ./nobreak { GivenUp, Pattern, Profile, Respaced, Rule, Spacing, one_of }
 
 const spaces = " | | | | | | | | | |  |\u{a0}|\u{202f}|\u{2009}|\n|\t"
 const words = "a|w|J|R|M|Smith|mot|kg|h|com|http|extraordinary|1|10|30|10:30|a.b/c?d"
@@ -20,6 +20,27 @@ pub fn prose(picks: [u8]) -> Text {
 
 // Shows an unbreakable space as ~ and a narrow one as ^.
 pub fn visible(text: Str) -> Text { text.replace("\u{a0}", "~").replace("\u{202f}", "^") }
+
+// The characters that the rules don't see.
+pub const invisibles =
+  "\u{ad}\u{61c}\u{200b}\u{200e}\u{200f}\u{202a}\u{202c}\u{202e}\u{2060}\u{2066}\u{2069}\u{feff}"
+
+pub fn is_invisible(c: Char) -> Bool { invisibles.chars.has(c) }
+
+pub fn cleaned(text: Str) -> Text { Text.from_chars(text.chars.filter(c => not is_invisible(c))) }
+
+// What a reader sees of a result.
+pub fn as_seen(result: Respaced) -> Respaced {
+  Respaced {
+    text: cleaned(result.text),
+    given_up: result.given_up.map(bond => GivenUp {
+      ..bond,
+      at: cleaned(result.text[..bond.at]).size,
+      left: cleaned(bond.left),
+      right: cleaned(bond.right),
+    }),
+  }
+}
 
 // A rule to generate. Its few priorities make ties common.
 pub data DrawnRule { left: u8, right: u8, spacing: Spacing, priority: u8, inserts: Bool }

@@ -3,11 +3,13 @@
 // The html package isn't used, since it follows a browser where this package has rules of its own,
 // as for "&copy" and "<title>".
 
+import ./invisibles { is_invisible }
 import ./references { first_reference }
 
 // What an item is to the rules.
 pub type Sort =
   | character(Char)  // It's written as itself, or as a reference.
+  | invisible(Char)  // The same, for one that the rules don't see.
   | symbol           // A reference that has no character.
   | inline           // A comment or an inline start tag, which the rules don't see.
   | inline_end       // An inline end tag, which they don't see either.
@@ -56,7 +58,7 @@ pub Items is Iterator {
 pub fn text_of(html: Str, symbol: Char? = none) -> Text {
   var text = "", rest = html
   while first_part(rest) is some(part) {
-    if part.sort is :character(c) { text.push_char(c) }
+    if part.sort is :character(c) | :invisible(c) { text.push_char(c) }
     if part.sort is :symbol {
       if symbol is some(c) { text.push_char(c) } else { text.add(part.source) }
     }
@@ -72,15 +74,19 @@ fn first_part(html: Str) -> Item? {
   if opening_size(html) is not none { return first_markup(html) }
 
   if first_reference(html) is some(reference) {
-    sort: Sort = if reference.character is some(c) { :character(c) } else { :symbol }
+    sort: Sort = if reference.character is some(c) { sort_of(c) } else { :symbol }
     return Item { source: html[..reference.size], sort }
   }
 
   for c in html.chars {
-    return Item { source: html[..c.utf8_size()], sort: :character(c) }
+    return Item { source: html[..c.utf8_size()], sort: sort_of(c) }
   }
 
   none
+}
+
+fn sort_of(c: Char) -> Sort {
+  if is_invisible(c) { :invisible(c) } else { :character(c) }
 }
 
 // If `html` begins with markup or a reference, returns how many bytes it takes to show that.

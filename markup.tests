@@ -2,7 +2,7 @@
 fn shown(html: Str) -> Text {
   items(html)
     .map(item => match item.sort {
-      :character(c) => "{c}"
+      :character(c) | :invisible(c) => "{c}"
       :symbol => "¤"
       :inline => "({item.source})"
       :inline_end => "(/{item.source})"

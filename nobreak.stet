@@ -4,6 +4,7 @@ pub module
 
 import ./decision { decide }
 import ./gaps
+import ./invisibles { restored, without_invisibles }
 import ./limit
 import ./page { Page, Reading }
 import ./page_decision { decide_page }
@@ -31,6 +32,13 @@ pub fn one_of(list: Str) -> Pattern { :listed(patterns.Phrases.new(list)) }
 
 // Gives each gap in `text` the spacing that `profile` asks for, as far as its limit allows.
 pub fn respace(text: Str, profile: Profile) -> Respaced {
+  visible = without_invisibles(text)
+  plain = respace_visible(visible, profile)
+  if visible == text { plain } else { restored(text, plain) }
+}
+
+// Does the same for a text that has no invisible characters.
+internal fn respace_visible(text: Str, profile: Profile) -> Respaced {
   // These two count brackets and characters, in numbers that no text could overflow.
   claim never panics except [reader.Reader.after_compound, limit.measure_chain]
   claim terminates

@@ -1,5 +1,5 @@
 import unicode
-import ./helpers { DrawnProfile, Picks, prose, visible }
+import ./helpers { DrawnProfile, Picks, as_seen, cleaned, prose, visible }
 
 fn unit(spacing: Spacing = :unbreakable, priority: Int = 0, inserts: Bool = false) -> Rule {
   Rule { name: "unit", left: :number, right: one_of("kg"), spacing, priority, inserts }
@@ -128,7 +128,7 @@ test "only spacing changes" (picks: Picks, noise: Text, drawn: DrawnProfile) {
   text = prose(picks) + noise
   result = respace(text, drawn.profile())
   expect other_than_spaces(result.text) == other_than_spaces(text)
-  expect tokens.texts(result.text) == tokens.texts(text)
+  expect tokens.texts(cleaned(result.text)) == tokens.texts(cleaned(text))
 }
 
 fn stretches_of(text: Str, is_wanted: fn(Char) -> Bool) -> List<Text> {
@@ -166,7 +166,8 @@ test "clock times and addresses come out as they went in" (
 data SeenGap { at: Size, before: Text, after: Text, rule: Rule? }
 
 fn seen_gaps(text: Str, result: Respaced, profile: Profile) -> List<SeenGap> {
-  before = tokens.split(text)
+  clean = cleaned(text)
+  before = tokens.split(clean)
   after = tokens.split(result.text)
   var seen = List<SeenGap>(), at = 0
   for i, token in after.tokens {
@@ -190,7 +191,7 @@ test "each gap gets what its strongest rule asks for, or is listed" (
   drawn: DrawnProfile,
 ) {
   text = prose(picks)
-  result = respace(text, drawn.profile())
+  result = as_seen(respace(text, drawn.profile()))
   var listed = List<(Size, Text)>()
   for gap in seen_gaps(text, result, drawn.profile()) {
     if gap.rule is some(rule) {
@@ -218,7 +219,7 @@ fn can_break_at(c: Char) -> Bool { c is ' ' | '\u{2009}' | '\n' | '\t' }
 test "no bond is in a run that's too long" (picks: Picks, drawn: DrawnProfile) {
   text = prose(picks)
   profile = drawn.profile()
-  result = respace(text, profile)
+  result = as_seen(respace(text, profile))
   for gap in seen_gaps(text, result, profile) {
     if gap.rule is some(rule) and rule.spacing != :ordinary and gap.after == rule.spacing.space {
       expect run_around(result.text, gap.at) <= profile.limit
@@ -228,7 +229,7 @@ test "no bond is in a run that's too long" (picks: Picks, drawn: DrawnProfile) {
 
 test "each released bond would have made a run too long" (picks: Picks, drawn: DrawnProfile) {
   profile = drawn.profile()
-  result = respace(prose(picks), profile)
+  result = as_seen(respace(prose(picks), profile))
   for bond in result.given_up.filter(bond => bond.reason == :too_long) {
     rule = profile.rules.first_where(rule => rule.name == bond.rule) else panic("no such rule")
     glued = "{result.text[..bond.at]}{rule.spacing.space}{result.text[bond.at + 1..]}"

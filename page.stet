@@ -47,12 +47,12 @@ fn seen_as(item: Item) -> Char? {
     :character(c) => c
     :symbol => unknown_symbol
     :line_break => '\n'
-    :inline | :inline_end | :code => none
+    :invisible(_) | :inline | :inline_end | :code => none
   }
 }
 
-// `source` has the same tokens and gaps as `parts`, but as they're written. The markup at a token's
-// edges belongs to the gaps beside it.
+// `source` has the same tokens and gaps as `parts`, but as they're written. The markup and the
+// invisible characters at a token's edges belong to the gaps beside it.
 pub data Page { parts: Split, source: Split } where source.tokens.size == parts.tokens.size
 
 pub fn Page.new(html: Str, reading: Reading) -> Page {
@@ -92,7 +92,7 @@ fn token_source_size(html: Str, token: Token) -> Size {
 fn gap_source_size(html: Str, space: Str) -> Size {
   var size = source_size(html, space)
   for item in items(html[size..]) {
-    if item.sort is not (:inline | :inline_end) { break }
+    if item.sort is not (:invisible(_) | :inline | :inline_end) { break }
     size += item.source.size
   }
 

@@ -4,6 +4,7 @@
 // the same rule for each gap as the first did.
 
 import unicode
+import ./invisibles { without_invisibles }
 import ./tokens { Token, is_capitalized }
 
 pub type Pattern =
@@ -25,7 +26,7 @@ Phrases is Equal
 // `list` has spaces between its phrases.
 internal fn Phrases.new(list: Str) -> Phrases {
   var phrases = Phrases {}
-  for phrase in unicode.words(list) {
+  for phrase in unicode.words(without_invisibles(list)) {
     parts = tokens.texts(phrase)
     phrases.keys.add(unicode.nfc(parts.join(" ")))
     phrases.most_tokens = max(phrases.most_tokens, parts.size)

@@ -8,7 +8,7 @@ import unicode
 pub type Role =
   | letter
   | digit
-  | invisible  // A soft hyphen or a direction mark, which stays with what it follows.
+  | invisible  // One that has no width, and stays with what it follows.
   | slash
   | separator  // Between letters or digits, it shows that the token is an address or a time.
   | connector  // Between letters or digits, it's part of the token, as in "it's".

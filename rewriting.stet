@@ -1,6 +1,8 @@
 // Writes out a page by its plan, and lists what was given up.
 
+import unicode
 import ./gaps { Gap, fits }
+import ./invisibles { holds_invisibles, is_invisible }
 import ./markup { items, text_of }
 import ./page { Page }
 import ./report { GivenUp, Respaced, reach_of_sides }
@@ -14,9 +16,9 @@ pub fn rewrite(page: Page, plan: [Gap], rules: [Rule]) -> Respaced {
     if plan[at] is :given_up(rule, reason) {
       (first, end) = reach_of_sides(page.parts, plan, rules, at)
       given_up.push(GivenUp {
-        at: html.size + place_for_space(page.source.spaces[at]),
-        left: side(page, first, at),
-        right: side(page, at, end),
+        at: html.size + place_for_space(page, at),
+        left: side(page, plan, rules, first, at),
+        right: side(page, plan, rules, at, end),
         rule: rules[rule].name,
         reason,
       })
@@ -31,8 +33,33 @@ pub fn rewrite(page: Page, plan: [Gap], rules: [Rule]) -> Respaced {
 }
 
 // Each token is read by itself, since a "<" and a "b" would be a tag if they were joined first.
-fn side(page: Page, first: Size, end: Size) -> Text {
-  page.source.tokens[first..end].map(token => text_of(token.text)).join("")
+fn side(page: Page, plan: [Gap], rules: [Rule], first: Size, end: Size) -> Text {
+  before = new_gap_text(page, plan, rules, first)
+  var text = copy unicode.split_suffix_where(before, c => is_invisible(c)).1
+  for at in first..end {
+    text.add(text_of(page.source.tokens[at].text))
+    after = new_gap_text(page, plan, rules, at + 1)
+    text.add(unicode.split_prefix_where(after, c => is_invisible(c)).0)
+  }
+
+  text
+}
+
+// Returns the blanks and the invisible characters that gap `at` gets, or those after the last
+// token.
+fn new_gap_text(page: Page, plan: [Gap], rules: [Rule], at: Size) -> Text {
+  var gap = ""
+  if at < plan.size {
+    write_gap(edit gap, page, at, plan[at].space(page.parts.spaces[at], rules))
+  } else {
+    gap.add(page.source.trailing_space)
+  }
+
+  Text.from_chars(items(gap).filter_map(item => match item.sort {
+    :character(c) | :invisible(c) => c
+    :line_break => '\n'
+    else => none
+  }))
 }
 
 // Writes gap `at` so that it reads as `space`.
@@ -43,8 +70,8 @@ pub fn write_gap(edit html: Text, page: Page, at: Size, space: Str) {
     return
   }
 
-  // A gap with a line break is never changed, so this one has only spaces and inline markup.
-  place = place_for_space(gap)
+  // A gap with a line break is never changed, so this one has only spaces and what isn't seen.
+  place = place_for_space(page, at)
   html.add(gap[..place])
   html.add(space)
   for item in items(gap[place..]) {
@@ -52,14 +79,19 @@ pub fn write_gap(edit html: Text, page: Page, at: Size, space: Str) {
   }
 }
 
-// Returns where a gap's first space is. If it has none, a new one goes after the end tags that the
-// gap begins with, so that a link's underline doesn't grow.
-fn place_for_space(gap: Str) -> Size {
-  has_space = items(gap).any(item => item.sort is :character(_))
-  var place: Size = 0
-  for item in items(gap) {
-    if item.sort is :character(_) or (not has_space and item.sort is not :inline_end) { break }
-    place += item.source.size
+// Returns where gap `at`'s first space is. If it has none, a new one goes after the invisible
+// characters that stay with the left side. It also goes after the end tags that come next, so that
+// a link's underline doesn't grow.
+fn place_for_space(page: Page, at: Size) -> Size {
+  stay_left = not (page.parts.tokens[at].text.chars.first() is some(c) and holds_invisibles(c))
+  var place: Size = 0, size: Size = 0
+  for item in items(page.source.spaces[at]) {
+    if item.sort is :character(_) { return size }
+
+    is_passed =
+      (item.sort is :inline_end and place == size) or (item.sort is :invisible(_) and stay_left)
+    size += item.source.size
+    if is_passed { place = size }
   }
 
   place

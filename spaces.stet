@@ -32,7 +32,7 @@ pub fn is_all_no_break(gap: Str) -> Bool {
   true
 }
 
-fn is_blank(c: Char) -> Bool { is_space(c) or is_layout(c) }
+pub fn is_blank(c: Char) -> Bool { is_space(c) or is_layout(c) }
 
 spec fn is_blank_code(code: Int) -> Bool {
   code is 0x20 | 0xa0 | 0x2000..=0x200a | 0x202f | 0x205f | 0x3000 | 0x9..=0xd | 0x85 | 0x2028

@@ -24,6 +24,13 @@ fn main() -> u8 {
     check("areas and commas", "45m²,".repeat(3 * copies), languages.french(), given_up: 0),
     check("two rows", "a" + "-".repeat(9 * copies) + ".".repeat(9 * copies), tight, given_up: 0),
     check("rows and words", "_a--b...".repeat(2 * copies), languages.french(), given_up: 0),
+    check(
+      "invisible marks",
+      "\u{200e}a\u{ad} ".repeat(15 * copies),
+      languages.czech(30),
+      given_up: copies - 1,
+    ),
+    check("one invisible gap", "a" + "\u{200b} ".repeat(9 * copies) + "b", tight, given_up: 1),
     check("underscores", "_".repeat(15 * copies) + "a", languages.french(), given_up: 0),
     check("words that would merge", "a b ".repeat(5 * copies), tight, given_up: 10 * copies - 1),
   ]

@@ -21,6 +21,7 @@ fn main() -> u8 {
       french,
       given_up: 0,
     ),
+    check("invisible marks", "a" + "&lrm;<b> ".repeat(many) + "b", tight, given_up: 1),
     check("one tag", "<a " + "b='>' c=d e ".repeat(many) + ">?", french, given_up: 0),
     check("unfinished tags", "<a b='".repeat(many), french, given_up: 0),
     check("unfinished comments", "<!-- >".repeat(many), french, given_up: 0),

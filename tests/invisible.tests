@@ -1,10 +1,10 @@
 // Direction marks, word joiners, zero-width spaces and soft hyphens, which the rules don't see. A ~
 // is an unbreakable space, and a ^ is a narrow one.
 
-import nobreak { GivenUp, Profile, Respaced, Rule, one_of, respace, respace_html }
+import nobreak { GivenUp, Profile, Rule, one_of, respace, respace_html }
 import unicode
 import nobreak/languages { english, french }
-import ../helpers { DrawnProfile, Picks, prose, visible }
+import ../helpers { DrawnProfile, Picks, as_seen, cleaned, invisibles, prose, visible }
 
 const references: List<(Text, Text)> = [
   ("&lrm;", "\u{200e}"),
@@ -34,6 +34,29 @@ test "one beside a gap doesn't defeat its rule" {
   expect shown("Poids &rlm;: 454 g&lrm;", french()) == "Poids~&rlm;: 454~g&lrm;"
   expect shown("Oui&#8288;&thinsp;&#8288;?", french()) == "Oui&#8288;^&#8288;?"
   expect shown("( &lrm;yes&#8203; &rlm;, no )", english()) == "(&lrm;yes&#8203;&rlm;, no)"
+}
+
+test "an added space leaves them with a word or a number after it, or else with what's before" {
+  expect shown("«&rlm;Oui&lrm;»&lrm;?", french()) == "«~&rlm;Oui&lrm;~»&lrm;^?"
+  expect visible(respace_html("<b>Oui</b><i>&lrm;</i><u>?", french()).text)
+    == "<b>Oui</b><i>&lrm;</i>^<u>?"
+}
+
+test "one with a space on both sides is in one gap with them" {
+  expect shown("10 &lrm; kg &#8203; ,", english()) == "10~&lrm;kg&#8203;,"
+}
+
+test "a listed bond's sides have the ones that touch them" {
+  text = "x \u{200e}a\u{200f} \u{ad} \u{2060}cat\u{200b} y"
+  expect respace(text, english(4)).given_up == [
+    GivenUp {
+      at: 9,
+      left: "\u{200e}a\u{200f}",
+      right: "\u{ad}\u{2060}cat\u{200b}",
+      rule: "short word",
+      reason: :too_long,
+    },
+  ]
 }
 
 fn chapters(word: Str, limit: Size) -> Profile {
@@ -66,13 +89,6 @@ test "nor does one inside a word, and they count as no characters" {
   ]
 }
 
-const invisibles =
-  "\u{ad}\u{61c}\u{200b}\u{200e}\u{200f}\u{202a}\u{202c}\u{202e}\u{2060}\u{2066}\u{2069}\u{feff}"
-
-fn is_invisible(c: Char) -> Bool { invisibles.chars.has(c) }
-
-fn cleaned(text: Str) -> Text { Text.from_chars(text.chars.filter(c => not is_invisible(c))) }
-
 // Puts invisible characters at drawn places in `text`.
 fn sprinkled(text: Str, places: [u8]) -> Text {
   options = invisibles.char_list()
@@ -82,19 +98,6 @@ fn sprinkled(text: Str, places: [u8]) -> Text {
   }
 
   pieces.join("")
-}
-
-// What a reader sees of a result.
-fn as_seen(result: Respaced) -> Respaced {
-  Respaced {
-    text: cleaned(result.text),
-    given_up: result.given_up.map(bond => GivenUp {
-      ..bond,
-      at: cleaned(result.text[..bond.at]).size,
-      left: cleaned(bond.left),
-      right: cleaned(bond.right),
-    }),
-  }
 }
 
 fn without_spaces(text: Str) -> List<Char> {

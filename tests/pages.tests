@@ -5,7 +5,7 @@ import html
 import nobreak { Profile, Respaced, Rule, respace, respace_html }
 import unicode
 import nobreak/languages { english, french }
-import ../helpers { DrawnProfile, Picks, prose }
+import ../helpers { DrawnProfile, Picks, cleaned, is_invisible, prose }
 
 // A part of a page, as it's written and as the plain call should see it.
 data Part { source: Text, text: Text, is_end_tag: Bool = false }
@@ -51,29 +51,33 @@ fn dressed(text: Str, choices: [u8]) -> List<Part> {
   parts
 }
 
-// Writes a gap in the ticket's words. Returns it, and where its first space is.
+// Writes a gap in the ticket's words, so that it reads as `space`, which has its invisible
+// characters too. Returns it, and where its first space is.
 fn written_gap(gap: [Part], space: Str) -> (Text, Size) {
+  (leading, _) = unicode.split_prefix_where(space, c => is_invisible(c))
+  var start = 0
+  while gap[..start].sum(part => part.text.size) < leading.size { start += 1 }
+
   first = gap.find_where(part => part.is_space())
-    else gap.find_where(part => not part.is_end_tag)
-    else gap.size
+    else (start + (gap[start..].find_where(part => not part.is_end_tag) else (gap.size - start)))
   before = gap[..first].map(part => copy part.source).join("")
   if gap.map(part => copy part.text).join("") == space {
     return (gap.map(part => copy part.source).join(""), before.size)
   }
 
   after = gap[first..].filter(part => not part.is_space()).map(part => copy part.source).join("")
-  (before + space + after, before.size)
+  (before + cleaned(space) + after, before.size)
 }
 
 // What `respace_html` should return for these parts, given what the plain call did to their text.
 fn expected(parts: [Part], plain: Respaced) -> Respaced {
   var page = "", given_up = copy plain.given_up, rest = parts, at = 0
   loop {
-    gap_size =
-      rest.find_where(part => not part.text.is_empty() and not part.is_space()) else rest.size
-    (space, _) = unicode.split_prefix_where(plain.text[at..], c => is_space(c))
+    gap_size = rest.find_where(part => not cleaned(part.text).is_empty() and not part.is_space())
+      else rest.size
+    (space, _) = unicode.split_prefix_where(plain.text[at..], c => is_space(c) or is_invisible(c))
     (gap, first_space) = written_gap(rest[..gap_size], space)
-    if plain.given_up.find_where(bond => bond.at == at) is some(listed) {
+    if plain.given_up.find_where(bond => at <= bond.at < at + space.size) is some(listed) {
       given_up[listed].at = page.size + first_space
     }
 
