@@ -4,7 +4,7 @@ pub module
 
 import ./decision { decide }
 import ./gaps
-import ./invisibles { restored, without_invisibles }
+import ./invisibles { is_restored, restored, without_invisibles }
 import ./limit
 import ./page { Page, Reading }
 import ./page_decision { decide_page }
@@ -32,6 +32,18 @@ pub fn one_of(list: Str) -> Pattern { :listed(patterns.Phrases.new(list)) }
 
 // Gives each gap in `text` the spacing that `profile` asks for, as far as its limit allows.
 pub fn respace(text: Str, profile: Profile) -> Respaced {
+  claim never panics except [reader.Reader.after_compound, limit.measure_chain]
+  claim terminates
+
+  claim without_spaces(result.text) == without_spaces(text)
+
+  // A reader sees what the text gives without its invisible characters, so the claims of
+  // `respace_visible` hold of that.
+  claim if without_invisibles(text) returns visible
+      and respace_visible(visible, profile) returns plain {
+    if visible == text { result == plain } else { is_restored(result, plain) }
+  }
+
   visible = without_invisibles(text)
   plain = respace_visible(visible, profile)
   if visible == text { plain } else { restored(text, plain) }
@@ -55,7 +67,8 @@ internal fn respace_visible(text: Str, profile: Profile) -> Respaced {
   claim outcome.runs_fit()
   claim outcome.had_to_give_up()
 
-  // This is for proved.stet.
+  // These are for `restored` and proved.stet.
+  claim report.is_in_order(result)
   claim report.is_list_of(result.given_up, old_parts, decide(old_parts, profile), profile.rules)
 
   parts = tokens.split(text)

@@ -1,7 +1,8 @@
 // The promises that are about reading the returned text again. The rest are claims of `respace`.
 
 import ./decision { decide }
-import ./nobreak { Profile, respace }
+import ./invisibles { spaces_hide_nothing, without_invisibles }
+import ./nobreak { Profile, respace, respace_visible }
 import ./proofs/rereading { reads_back }
 import ./proofs/second_pass { Pass, passes_agree }
 import ./tokens { graphemes_ignore_what_follows, split }
@@ -11,13 +12,15 @@ import ./tokens { graphemes_ignore_what_follows, split }
 pub proof fn tokens_stay_the_same(text: Str, profile: Profile) {
   claim if graphemes_ignore_what_follows()
       and respace(text, profile) returns respaced
-      and split(respaced.text) returns again {
-    again.tokens == split(text).tokens
+      and without_invisibles(text) returns before
+      and without_invisibles(respaced.text) returns after
+      and split(after) returns again {
+    again.tokens == split(before).tokens
   }
 
-  if respace(text, profile) returns respaced and graphemes_ignore_what_follows() {
-    parts = split(text)
-    reads_back(parts, decide(parts, profile), profile, split(respaced.text))
+  if respace(text, profile) returns _ and without_invisibles(text) returns before {
+    visible_tokens_stay(before, profile)
+    reads_as_plain(text, profile)
   }
 }
 
@@ -29,9 +32,56 @@ pub proof fn second_pass_changes_nothing(text: Str, profile: Profile) {
     second == first
   }
 
+  if respace(text, profile) returns _ and without_invisibles(text) returns before {
+    visible_pass_changes_nothing(before, profile)
+    reads_as_plain(text, profile)
+  }
+}
+
+// Without its invisible characters, the returned text is what `text` gives without its own.
+proof fn reads_as_plain(text: Str, profile: Profile) {
+  claim if respace(text, profile) returns respaced
+      and without_invisibles(text) returns before
+      and without_invisibles(respaced.text) returns after
+      and respace_visible(before, profile) returns plain {
+    after == plain.text and (after == respaced.text) == (before == text)
+  }
+
+  if respace(text, profile) returns respaced
+      and without_invisibles(text) returns before
+      and without_invisibles(respaced.text) returns after
+      and respace_visible(before, profile) returns plain {
+    spaces_hide_nothing(utf8_chars(text))
+    spaces_hide_nothing(utf8_chars(respaced.text))
+    utf8_back(before, text)
+    utf8_back(after, respaced.text)
+    utf8_back(after, plain.text)
+  }
+}
+
+proof fn visible_tokens_stay(text: Str, profile: Profile) {
+  claim if graphemes_ignore_what_follows()
+      and respace_visible(text, profile) returns respaced
+      and split(respaced.text) returns again {
+    again.tokens == split(text).tokens
+  }
+
+  if respace_visible(text, profile) returns respaced and graphemes_ignore_what_follows() {
+    parts = split(text)
+    reads_back(parts, decide(parts, profile), profile, split(respaced.text))
+  }
+}
+
+proof fn visible_pass_changes_nothing(text: Str, profile: Profile) {
+  claim if graphemes_ignore_what_follows()
+      and respace_visible(text, profile) returns first
+      and respace_visible(first.text, profile) returns second {
+    second == first
+  }
+
   if graphemes_ignore_what_follows()
-      and respace(text, profile) returns first
-      and respace(first.text, profile) returns second {
+      and respace_visible(text, profile) returns first
+      and respace_visible(first.text, profile) returns second {
     parts = split(text)
     again = split(first.text)
     reads_back(parts, decide(parts, profile), profile, again)

@@ -59,18 +59,29 @@ pub spec fn is_list_of(given_up: [GivenUp], parts: Split, plan: [Gap], rules: [R
     and every i in 0..listed.size { lists(given_up[i], parts, plan, rules, listed[i]) }
 }
 
+// Each position is between two characters of the text, and none is before an earlier one.
+pub spec fn is_in_order(respaced: Respaced) -> Bool {
+  are_in_order(respaced.given_up, respaced.text)
+}
+
+spec fn are_in_order(given_up: [GivenUp], text: [u8]) -> Bool {
+  every i, bond in given_up {
+    text.is_boundary(bond.at) and (i == 0 or given_up[i - 1].at <= bond.at)
+  }
+}
+
 pub fn report(parts: Split, plan: [Gap], rules: [Rule]) -> Respaced {
   proved require fits(plan, parts, rules) and plan.first() is not some(:given_up(_, _))
   spec spaces = spaces_of(plan, parts, rules)
   claim result.text == written(parts.tokens, spaces, 0, plan.size) + parts.trailing_space.bytes
-  claim is_list_of(result.given_up, parts, plan, rules)
+  claim is_list_of(result.given_up, parts, plan, rules) and is_in_order(result)
 
   var text = "", given_up = List<GivenUp>()
   for at, token in parts.tokens {
     spec so_far = given_up_gaps(plan, at)
 
     invariant text == written(parts.tokens, spaces, 0, at)
-    invariant given_up.size == so_far.size
+    invariant given_up.size == so_far.size and are_in_order(given_up, text)
     invariant every i in 0..so_far.size { lists(given_up[i], parts, plan, rules, so_far[i]) }
 
     if plan[at] is :given_up(rule, reason) {

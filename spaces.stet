@@ -34,7 +34,7 @@ pub fn is_all_no_break(gap: Str) -> Bool {
 
 pub fn is_blank(c: Char) -> Bool { is_space(c) or is_layout(c) }
 
-spec fn is_blank_code(code: Int) -> Bool {
+pub spec fn is_blank_code(code: Int) -> Bool {
   code is 0x20 | 0xa0 | 0x2000..=0x200a | 0x202f | 0x205f | 0x3000 | 0x9..=0xd | 0x85 | 0x2028
     | 0x2029
 }
@@ -69,11 +69,12 @@ pub inline fn split_while(text: Str, blank: Bool) -> (Str, Str) {
   (text[..size], text[size..])
 }
 
-// The code points of `text` apart from its spaces. Tabs and line breaks are among them.
-pub spec fn without_spaces(text: [u8]) -> [Int] {
-  utf8_chars(text)
-    .filter(code => code is not (0x20 | 0xa0 | 0x2000..=0x200a | 0x202f | 0x205f | 0x3000))
+// These code points apart from the spaces. Tabs and line breaks are among them.
+pub spec fn non_spaces(codes: [Int]) -> [Int] {
+  codes.filter(code => code is not (0x20 | 0xa0 | 0x2000..=0x200a | 0x202f | 0x205f | 0x3000))
 }
+
+pub spec fn without_spaces(text: [u8]) -> [Int] { non_spaces(utf8_chars(text)) }
 
 pub proof fn without_spaces_join(a: [u8], b: [u8]) {
   require is_utf8(a)
