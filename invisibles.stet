@@ -54,8 +54,6 @@ pub fn restored(text: Str, plain: Respaced) -> Respaced {
   proof chars_and_codes_agree(came)
   proof chars_and_codes_agree(shown(came))
   proof chars_and_codes_agree(spaced)
-  proof same_codes(solid(spaced), solid(shown(came)))
-  proof same_codes(spaced, shown(came))
   chars = with_spaces_of(came, spaced)
   proof chars_and_codes_agree(chars)
   respaced = Text.from_chars(chars)
@@ -179,11 +177,6 @@ fn add_spaces(edit text: List<Char>, plain: [Char], start: Size) -> Size {
 
   var end = start
   while end < plain.size and is_space(plain[end]) {
-    invariant start <= end <= plain.size and solid(plain[end..]) == solid(plain[start..])
-    invariant solid(text) == solid(old text) and shown(text) == shown(old text) + plain[start..end]
-
-    proof one_more(plain, end)
-    proof both_join(text, [plain[end]])
     text.push(plain[end])
     end += 1
   }
@@ -194,10 +187,7 @@ fn add_spaces(edit text: List<Char>, plain: [Char], start: Size) -> Size {
 fn leads_word(rest: [Char]) -> Bool {
   claim if result { shown(rest).first() is some(next) and not is_space(next) }
 
-  for at, c in rest {
-    invariant shown(rest) == shown(rest[at..])
-
-    proof one_more(rest, at)
+  for c in rest {
     if not is_invisible(c) { return not is_space(c) and holds_invisibles(c) }
   }
 
@@ -210,20 +200,20 @@ fn placed(text: Str, plain: Respaced) -> List<GivenUp> {
   claim are_placed(result, text, plain, plain.given_up.size)
 
   var given_up = List<GivenUp>(), at: Size = 0, plain_at: Size = 0
-  for i, bond in plain.given_up {
-    invariant plain_at == if i == 0 { 0 } else { plain.given_up[i - 1].at }
-    invariant text.is_boundary(at) and plain.text.is_boundary(plain_at)
+  for bond in plain.given_up {
+    // The two positions move in step, so a reader sees the same text after each.
     invariant seen(text[at..]) == utf8_chars(plain.text[plain_at..])
-    invariant are_placed(given_up, text, plain, i)
 
     passed = plain.text[plain_at..bond.at]
     proof utf8_chars_cut(plain.text[plain_at..], passed.size)
-    proof utf8_chars_size(passed)
     at += skip_visible(text[at..], passed.char_count())
     plain_at = bond.at
-    moved = GivenUp { ..bond, at, left: left_side(text[..at]), right: right_side(text[at..]) }
-    prove is_placed(moved, text, bond, plain.text)
-    given_up.push(moved)
+    given_up.push(GivenUp {
+      ..bond,
+      at,
+      left: left_side(text[..at]),
+      right: right_side(text[at..]),
+    })
   }
 
   given_up
@@ -267,9 +257,6 @@ fn left_side(before_gap: Str) -> Str {
     c = rest.next_back() else return before_gap
     proof last_character(longer, rest.size)
     if is_blank(c) { return before_gap[start..] }
-
-    prove before_gap.bytes[rest.size..] == longer.bytes[rest.size..] + before_gap.bytes[start..]
-    proof utf8_chars_join(longer.bytes[rest.size..], before_gap.bytes[start..])
   }
 }
 
@@ -285,7 +272,6 @@ fn right_side(from_gap: Str) -> Str {
 
     (space, after_space) = split_while(rest, blank: true)
     (side, after_side) = split_while(after_space, blank: false)
-    proof utf8_chars_join(passed, space)
     prove is_gap(passed + space.bytes) and ends_at_blank(passed + space.bytes)
     is_seen = not without_invisibles(side).is_empty()
     if is_seen or after_side.is_empty() {
@@ -293,7 +279,6 @@ fn right_side(from_gap: Str) -> Str {
       return side
     }
 
-    proof utf8_chars_join(passed + space.bytes, side)
     spec passed = passed + space.bytes + side.bytes
     rest = after_side
   }

@@ -52,9 +52,7 @@ proof fn reads_as_plain(text: Str, profile: Profile) {
       and without_invisibles(respaced.text) returns after
       and respace_visible(before, profile) returns plain {
     spaces_hide_nothing(utf8_chars(text))
-    spaces_hide_nothing(utf8_chars(respaced.text))
     utf8_back(before, text)
-    utf8_back(after, respaced.text)
     utf8_back(after, plain.text)
   }
 }

@@ -130,7 +130,7 @@ pub type Reader {
   open_brackets: Int = 0,
   has_open_quote: Bool = false,
   row: Row = :no_row,
-  rows: Int = 0,  // Those before any sign of an address. The token can only have them if it's one.
+  rows: Int = 0,  // Those before any sign of an address. Only an address can have them.
 }
 
 // Every word or number is read from here, even one that punctuation has led up to, as in "_m2,". So

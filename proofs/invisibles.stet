@@ -31,8 +31,6 @@ proof fn chars_and_codes_agree(chars: [Char]) {
   }
 }
 
-proof fn same_codes(a: [Char], b: [Char]) { claim (codes_of(a) == codes_of(b)) == (a == b) }
-
 // Texts that differ only in their spaces have invisible characters, or don't, alike.
 pub proof fn spaces_hide_nothing(codes: [Int]) {
   decreases codes.size
