@@ -4,90 +4,94 @@
 None.
 
 ## Rules that must always hold
-1. Only spacing changes. Every other character stays, in order, and so do my line breaks.
-2. A second pass changes nothing.
-3. My clock times and addresses come out as they went in, and no two words are run into one.
-4. Where rules disagree about a gap, the higher priority wins.
-5. Nothing is glued into a run that's longer than my limit.
-6. A bond is released only if it's the weakest in a run that would be too long.
-7. Every bond that's given up is listed.
-8. My `:)` `:(` `;)` `:-)` `:-(` `;-)` and `!=` come out whole, and outside an address the
-   language profiles never remove the space between one of them and a word.
-9. In HTML, my markup, and all that's inside a `code`, `kbd`, `samp`, `pre`, `script`, `style` or
-   `textarea` element, comes out byte for byte and in order. No markup is made or lost.
-10. Text with inline tags gets the spaces that the plain call gives it without them, unless that
-    would make markup or a reference.
-11. Rules 1 to 8 hold for HTML too, as a reader sees it.
-12. A number stays with its square or cubic unit wherever it would stay with a plain unit of the same
-    length. For "m/s²", that unit is "km/h".
-13. My exponents come out as I wrote them, and none is turned into another form.
-14. An `option` sends the value that it sent before.
-15. The time grows in step with the input, whatever the text.
-16. A reader sees the same spaces whether or not my text has invisible characters.
+They hold for plain text, and for HTML as a reader sees it.
+
+- Only spacing changes. Every other character stays as I wrote it, in order, and so do my line breaks.
+  In HTML, my markup comes out byte for byte, and none is made or lost. So does all that's inside a
+  `code`, `kbd`, `samp`, `pre`, `script`, `style` or `textarea` element, and an `option` sends the
+  value that it sent before.
+- A second pass changes nothing.
+- My clock times, my addresses and my `:)` `:(` `;)` `:-)` `:-(` `;-)` and `!=` come out as they
+  went in.
+- No two words are run into one. Outside an address, the language profiles never remove the space
+  between one of those seven marks and a word.
+- Where rules disagree about a gap, the higher priority wins.
+- Nothing is glued into a run that's longer than my limit, and a bond is released only if it's the
+  weakest in a run that would be too long.
+- Every bond that's given up is listed.
+- A reader sees the same spaces whether or not my text has invisible characters or inline tags. So
+  HTML gets the spaces that the plain call gives its text, unless that would make markup or a
+  reference.
+- A number stays with its square or cubic unit wherever it would stay with a plain unit of the same
+  length. For "m/s²", that unit is "km/h".
+- The time grows in step with the input, whatever the text.
 
 ## Other rules that a user would notice
-- The addresses that are left alone are web, e-mail, network and file addresses. A postal address is
-  ordinary text.
-- "10--20" is two numbers and a mark, and "Dr..." has no "Dr." in it. A row of hyphens may have U+2010
-  and U+2011 in it. A space stays if removing it would make or lengthen a row, as in ". . .".
-- "9am", "10.30am", "9h" and "14 h 30" are numbers and units, like "9kg", so a caller's rule that
-  inserts a space would part "9am". "9:30am" and "9h30" are clock times.
+
+### Words, numbers and marks
 - A period, colon, slash, hyphen, apostrophe or any of "@_+&=#%~*" with letters or digits touching
   both sides is part of a word or an address, so no rule sees a gap in "note:this", "end.Next",
   "and/or" or "10%-20".
+- "9am", "10.30am", "9h" and "14 h 30" are numbers and units, like "9kg", so a caller's rule that
+  inserts a space would part "9am". "9:30am" and "9h30" are clock times.
+- A number isn't seen at the end of a longer word, so "m=10 kg" gets no bond.
+- A comma ends a square or cubic unit as it ends "kg", so "45 m²,60 m²" has two bonds, and "_m2,5/a"
+  is no path. But "m/s²" looks like an address, as "m/s" and "km/h" do, so "9 m/s²,then" has none.
+- "10--20" is two numbers and a mark, and "Dr..." has no "Dr." in it. U+2010 and U+2011 are hyphens
+  too, in a row and in an initial.
+- An initial is a lone capital, or several joined by hyphens, with a period after the last. That's so
+  even at a sentence's end, as in "plan B. Then". At the end of a longer word, it's only seen after a
+  period or an elided word, as in "J.-P." and "d'A-M.", and not in "type-A." or "US-A.".
+- A space stays if removing it would make or lengthen a row, as in ". . .". If several removals would
+  together make one token, as in "10 : 30", all of those spaces stay.
+
+### Addresses
+- A postal address is ordinary text, and a path that has spaces is several words.
 - Once a word looks like an address, so is a "?", "!", ";" or "," inside it. A mark or a symbol at
   its end isn't part of it, and is spaced like any other, unless it's a slash, a backslash, "=",
-  "#", "::", or closes a bracket or a "«" that the address opened.
+  "#", "::", or closes a bracket or a "«" that the address opened. Such an end is no part of a smiley
+  or a "!=", so "a.fr!=" is one token, and "fe80::(" and "well::(" end in a parenthesis.
 - What surely begins an address, as "https://", "a.fr/", "a.fr?q=", "C:\", "~/" and a second slash
   do, goes on to the last letter or digit before a space, or before a "»" that it didn't open. So no
   rule sees a gap in "a.fr/b—then". But "and/or", "/a" and "a.fr" end at a long dash or a symbol.
 - A path may begin with "/", "./", "../", "~/", "~name/", ".name/", "_name/" or a backslash, an
-  e-mail address with "_", and a network address with "::" or, if it has a port, "[". A path that
-  has spaces is read as several words.
+  e-mail address with "_", and a network address with "::" or, if it has a port, "[".
 - No other mark at an address's edge is part of it. So French puts a space in "a.fr/Yahoo!",
   "a!b@c.fr" and "localhost?x=1", and a caller's inserting rule can part "a.fr/id-", "$HOME/bin",
   "+33@a.fr" or "_dmarc.a.fr".
 - Digits with three periods among them look like an address, as "10.0.0.1" does, even in a sum such
   as "1.000.000.000". They still match `:number`.
-- What's inside an address is never one of the seven marks of rule 8. That goes for an address's
-  final "=" or "::" too, so "a.fr!=" is one token, and "fe80::(" and "well::(" end in a parenthesis.
-- A line can't break at a narrow space, so it's a bond like any other.
+
+### The language profiles
+- They only add a space for French punctuation and "%", so "10kg" gets none.
+- French keeps "h" with a number that follows it, at a unit's priority, so "14 h 30" is one run.
+  "14 h30" gets no bond, since "h30" is one word.
+
+### The limit
+- A letter with its accents, or an emoji, counts as one character. A format character that has no
+  width, such as U+2062, counts as none, even if the rules see it. A hyphen, a zero-width space or a
+  `<wbr>` doesn't end a run.
 - An inserted bond that doesn't fit becomes an ordinary space, and is listed. So a very long word
   before a French "?" gets a space that a line can break at, where it had none.
 - A weak bond is kept if releasing it wouldn't help, as when the strong bond of its run can't fit
   even alone.
-- A no-break space that came with the text stays if no rule matches its gap, even in a run that's
-  over the limit. It counts toward that run's length, unless it's at the run's start or end.
-- A line break between "10" and "kg" stays, and isn't listed as a bond that was given up.
-- A letter with its accents, or an emoji, counts as one character. A hyphen, a zero-width space or a
-  `<wbr>` doesn't end a run.
-- The invisible characters are U+00AD, U+200B, the word joiners U+2060 and U+FEFF, and the direction
-  marks U+061C, U+200E, U+200F, U+202A to U+202E and U+2066 to U+2069. `one_of` ignores them in its
-  list too.
+- A no-break space that came with the text counts toward its run's length, unless it's at the run's
+  start or end.
+
+### Invisible characters
+- They are U+00AD, U+200B, the word joiners U+2060 and U+FEFF, and the direction marks U+061C,
+  U+200E, U+200F, U+202A to U+202E and U+2066 to U+2069. `one_of` ignores them in its list too.
 - A gap's new space takes the place of its first old one, among any invisible characters. If it had
   none, the new one goes before them if a letter or a digit follows, and otherwise after them.
-- If several removals would together make one token, as in "10 : 30", all of those spaces stay.
-- Of rules with equal priority, the first listed wins a gap. Of bonds with equal priority, the
-  earlier is kept.
-- A number isn't seen at the end of a longer word, so "m=10 kg" gets no bond. An initial is only
-  seen there after a period or an elided word, as in "J.-P." and "d'A.".
-- Single capitals joined by hyphens, with a period after the last, are an initial, also after an
-  elided word, as in "d'A-M.". "type-A." and "US-A." aren't. U+2010 and U+2011 are hyphens too.
-- A lone capital that ends a sentence, as in "plan B. Then", is taken for an initial.
-- French keeps "h" with a number that follows it, at a unit's priority, so "14 h 30" is one run.
-  "14 h30" gets no bond, since "h30" is one word.
-- The language profiles only add a space for French punctuation and "%", so "10kg" stays as it is.
-- A comma ends a square or cubic unit as it ends "kg", so "45 m²,60 m²" has two bonds. But "m/s²"
-  looks like an address, as "m/s" and "km/h" do, so "9 m/s²,then" has none. The comma also ends one
-  after "_", "." or "~", so "_m2,5/a" is no more a path than "_kg,5/a" is.
 
-In HTML:
+### HTML
 - A tag begins with "<" or "</" and an ASCII letter, and ends at the first ">" outside a quoted
   attribute value. As in a browser, only a quote that follows an attribute's "=" begins a value.
 - A comment runs from "<!--" to the next "-->", so "<!-->" only begins one. Any other "<!" or "<?"
   runs to ">". Any other "<" is text.
-- Each of the seven elements of rule 9 ends at the first end tag of its name. One that's never closed
-  takes in the rest of the input, as does an unfinished tag or comment. "<code/>" opens one too.
+- A `code`, `kbd`, `samp`, `pre`, `script`, `style` or `textarea` element ends at the first end tag of
+  its name. One that's never closed takes in the rest of the input, as does an unfinished tag or
+  comment. "<code/>" opens one too.
 - `script`, `style` and `textarea` hold no markup. The other four do, so a "</pre>" inside a comment,
   a quoted value or one of those three isn't an end tag. The one in "<pre>a<b</pre>" is.
 - The text of an `option` with no `value` runs to the next start or end tag of an `option`,
@@ -99,9 +103,8 @@ In HTML:
   "&copy" is text, and a caller's rule may make it from "& copy", though a browser shows it as "©".
 - "&#128;" to "&#159;" are read as a browser shows them, so "&#156;" is "œ". "&#0;" is no character.
   "&#9;" and "&#10;" are a tab and a line break.
-- By rule 10, it doesn't matter which inline tags a unit's "2" or "3" is in, so "5 m<sub>2</sub>" and
-  "5 <sup>m2</sup>" get a bond. A listed bond's side has no tags, so it shows "m<sup>2</sup>" as "m2".
-  And "m<sup>2,5</sup>" is read as "m2,5", which ends at its comma.
+- It doesn't matter which inline tags a unit's "2" or "3" is in, so "5 m<sub>2</sub>" and
+  "5 <sup>m2</sup>" get a bond. And "m<sup>2,5</sup>" is read as "m2,5", which ends at its comma.
 - A reference that's read as one symbol is shown as it was written in a listed bond's sides.
 - If several removals would together make markup or a reference, as in "& amp ;", all of those
   spaces stay. As with any that would merge, that's settled before the limit is looked at.
