@@ -1,4 +1,5 @@
 import ./helpers { Picks, prose, visible }
+import ./test/support/profiles { all_but_french, all_languages }
 
 fn shown(text: Str, profile: Profile) -> Text { visible(nobreak.respace(text, profile).text) }
 
@@ -71,7 +72,7 @@ test "the end of a contraction isn't an initial" {
 
 test "smileys and != aren't run into the words around them" {
   text = "sad :( but fine ;) ok :-( no ;-) yes :-) x != y"
-  for profile in [english(), german(), czech(), polish()] {
+  for profile in all_but_french() {
     expect nobreak.respace(text, profile) == nobreak.Respaced { text, given_up: [] }
   }
 }
@@ -123,7 +124,7 @@ test "the minutes hold as firmly as a unit, and only in French and after h" {
   expect shown("à 14 h 30", french(7)) == "à 14~h~30"
   expect shown("h 30 kg", french(5)) == "h~30 kg"
   expect in_french("2 h plus tard, 5 m 30, 9 km/h 30") == "2~h plus tard, 5~m 30, 9~km/h 30"
-  expect shown("14 h 30", each(english(), german(), czech(), polish())) == "14~h 30"
+  expect shown("14 h 30", each(all_but_french())) == "14~h 30"
 }
 
 test "a number at the end of a longer word gets no bond" {
@@ -152,10 +153,10 @@ test "a short word lets go before a name, a unit or a mark does" {
   expect shown("a 10 kg", english(6)) == "a 10~kg"
 }
 
-const profiles: List<Profile> = [english(12), french(12), german(12), czech(12), polish(12)]
+const narrow_profiles = all_languages(12)
 
 test "a second pass changes nothing, in any language" (picks: Picks) {
-  for profile in profiles {
+  for profile in narrow_profiles {
     first = nobreak.respace(prose(picks), profile)
     expect nobreak.respace(first.text, profile) == first
   }

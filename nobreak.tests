@@ -1,12 +1,9 @@
 import unicode
 import ./helpers { DrawnProfile, Picks, as_seen, cleaned, prose, visible }
+import ./test/support/profiles { everywhere_rule }
 
 fn unit(spacing: Spacing = :unbreakable, priority: Int = 0, inserts: Bool = false) -> Rule {
   Rule { name: "unit", left: :number, right: one_of("kg"), spacing, priority, inserts }
-}
-
-fn everywhere(spacing: Spacing, priority: Int = 0) -> Rule {
-  Rule { name: "everywhere", spacing, priority, inserts: true }
 }
 
 fn shown(text: Str, take list: List<Rule>, limit: Size = 100) -> Text {
@@ -31,24 +28,24 @@ test "a gap that no rule matches is left as it was" {
 
 test "line breaks, tabs and the ends of the text are left alone" {
   text = each("", "  ", " a ", "a\nb", "a \r\n b", "a\tb", "a\u{2028}b")
-  expect shown(text, [everywhere(each(Spacing.all))]) == text
+  expect shown(text, [everywhere_rule(each(Spacing.all))]) == text
 }
 
 test "no rule reaches into a clock time or an address" {
-  expect shown("(10:30,ann@a.fr) http://a.fr/?b=c!", [everywhere(:narrow)])
+  expect shown("(10:30,ann@a.fr) http://a.fr/?b=c!", [everywhere_rule(:narrow)])
     == "(^10:30^,^ann@a.fr^)^http://a.fr/?b=c^!"
 }
 
 test "no rule cuts an underscore off the start of an address" {
   address = each("_ann@a.fr", "_build/a.txt", "__pycache__/")
-  expect shown(address, [everywhere(:narrow)]) == address
+  expect shown(address, [everywhere_rule(:narrow)]) == address
 }
 
 test "the higher priority wins, wherever it's listed" {
   expect shown("10 kg", [unit(:narrow, 2), unit(:unbreakable, 1)]) == "10^kg"
   expect shown("10 kg", [unit(:narrow, -2), unit(:unbreakable, -1)]) == "10~kg"
   expect shown("10 kg", [unit(:narrow, 1), unit(:ordinary, 2)]) == "10 kg"
-  expect shown("10kg", [everywhere(:narrow, 1), unit(:unbreakable, 2)]) == "10kg"
+  expect shown("10kg", [everywhere_rule(:narrow, 1), unit(:unbreakable, 2)]) == "10kg"
 }
 
 test "of equal priorities, the first rule wins" {
@@ -57,17 +54,17 @@ test "of equal priorities, the first rule wins" {
 
 test "an absent space is removed" {
   expect shown("10 \u{a0}kg", [unit(:absent)]) == "10kg"
-  expect shown("( yes ) !", [everywhere(:absent)]) == "(yes)!"
+  expect shown("( yes ) !", [everywhere_rule(:absent)]) == "(yes)!"
 }
 
 test "a space stays if removing it would make another word, number, time or address" {
   text = each("two  words", "1 000", "3 ,14", "10 : 30", "use .NET", "a.fr/b ?c", "e \u{301}")
-  expect shown(text, [everywhere(:absent)]) == text
+  expect shown(text, [everywhere_rule(:absent)]) == text
 }
 
 test "Burmese words and Roman numerals are neither run together nor cut" {
   text = each("ကာ ကာ", "Louis ⅩⅣ")
-  expect shown(text, [everywhere(each(:absent, :ordinary))]) == text
+  expect shown(text, [everywhere_rule(each(:absent, :ordinary))]) == text
 }
 
 test "a space that had to stay is listed" {
@@ -79,7 +76,7 @@ test "a space that had to stay is listed" {
 }
 
 test "keeping one space doesn't let the next removal merge two tokens" {
-  expect shown("🇫 🇫 🇫", [everywhere(:absent)]) == "🇫 🇫 🇫"
+  expect shown("🇫 🇫 🇫", [everywhere_rule(:absent)]) == "🇫 🇫 🇫"
 }
 
 test "the weakest bond of a long run is released, and listed" {
@@ -116,8 +113,8 @@ test "what came glued stays glued, and counts toward the limit" {
 }
 
 test "the limit counts characters as a reader does" {
-  expect shown("e\u{301}té 🇫🇷", [everywhere(:narrow)], limit: 5) == "e\u{301}té^🇫🇷"
-  expect shown("e\u{301}té 🇫🇷", [everywhere(:narrow)], limit: 4) == "e\u{301}té 🇫🇷"
+  expect shown("e\u{301}té 🇫🇷", [everywhere_rule(:narrow)], limit: 5) == "e\u{301}té^🇫🇷"
+  expect shown("e\u{301}té 🇫🇷", [everywhere_rule(:narrow)], limit: 4) == "e\u{301}té 🇫🇷"
 }
 
 fn other_than_spaces(text: Str) -> List<Char> {
@@ -240,7 +237,10 @@ test "each released bond would have made a run too long" (picks: Picks, drawn: D
 test "a second pass changes nothing, in every text of up to five awkward characters" {
   set_time_limit(120s)
   profile = Profile {
-    rules: [everywhere(:absent), Rule { ..everywhere(:narrow, 1), right: one_of(each(":", "a")) }],
+    rules: [
+      everywhere_rule(:absent),
+      Rule { ..everywhere_rule(:narrow, 1), right: one_of(each(":", "a")) },
+    ],
     limit: each(3, 100),
   }
 

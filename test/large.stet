@@ -1,12 +1,12 @@
 // Runs long and awkward texts through the package. Any of them would take hours if the work grew
 // with the square of a text's size.
 
-import nobreak { Profile, Rule, respace }
+import nobreak { Profile, respace }
 import nobreak/languages
+import ./support/profiles { tight }
 
 fn main() -> u8 {
   copies = if Env.args() is [count] { count.to_int() else panic("not a count") } else { 100_000 }
-  tight = Profile { rules: [Rule { name: "tight", spacing: :absent, priority: 0 }], limit: 30 }
 
   sentence = "«Vraiment?» dit M. Roux à 10:30 , sur a.fr/?b: 10 kg!\n"
   passed = [

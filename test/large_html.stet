@@ -1,14 +1,14 @@
 // Runs long and awkward HTML through the package. Any of it would take hours if the work grew with
 // the square of a page's size.
 
-import nobreak { Profile, Rule, respace_html }
+import nobreak { Profile, respace_html }
 import nobreak/languages
+import ./support/profiles { tight }
 
 fn main() -> u8 {
   copies = if Env.args() is [count] { count.to_int() else panic("not a count") } else { 100_000 }
   many = 5 * copies
   french = languages.french()
-  tight = Profile { rules: [Rule { name: "tight", spacing: :absent, priority: 0 }], limit: 30 }
 
   paragraph = `<p>«<i>D&eacute;j&agrave;</i>?» dit <a href="/x">M. Roux</a>: <kbd>10</kbd> kg!</p>`
   passed = [

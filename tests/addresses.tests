@@ -1,9 +1,10 @@
 // Draws clock times and addresses from their parts, and puts them among drawn prose and rules.
 
-import nobreak { Profile, Rule, respace, respace_html }
+import nobreak { respace, respace_html }
 import unicode
 import nobreak/languages
 import ../helpers { DrawnProfile, Picks, prose }
+import ../test/support/profiles { everywhere }
 
 // Makes each choice from the next of some drawn numbers.
 type Dice { rolls: [u8; 32], used: Size = 0 }
@@ -99,12 +100,9 @@ fn drawn_address(sort: Sort, rolls: [u8; 32]) -> Text {
 }
 
 // This shows every gap that the package sees.
-const everywhere = Profile {
-  rules: [Rule { name: "everywhere", spacing: :ordinary, priority: 0, inserts: true }],
-  limit: 0,
-}
+const spreading = everywhere(:ordinary, limit: 0)
 
-fn spread(text: Str) -> Text { respace(text, everywhere).text }
+fn spread(text: Str) -> Text { respace(text, spreading).text }
 
 test "a clock time or an address has no gap, and takes in none of the marks around it" (
   rolls: [u8; 32],
@@ -146,7 +144,7 @@ test "so do they in HTML, with markup that a reader doesn't see at any place ins
   for markup in unseen_markup {
     for (at, _) in unicode.char_indices(address) {
       html = "{address[..at]}{markup}{address[at..]}"
-      expect respace_html(html, everywhere).text == html
+      expect respace_html(html, spreading).text == html
     }
   }
 }

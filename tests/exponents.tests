@@ -3,6 +3,7 @@
 import nobreak { Profile, Respaced, respace, respace_html }
 import nobreak/languages { czech, english, french, german, polish }
 import ../helpers { Picks, prose, visible }
+import ../test/support/profiles { all_languages }
 
 // Returns the new text, and after it any bonds that were given up.
 fn shown(result: Respaced) -> Text {
@@ -25,10 +26,6 @@ fn in_html(html: Str, profile: Profile) -> Text {
   result = respace_html(html, profile)
   expect respace_html(result.text, profile) == result
   shown(result)
-}
-
-fn all_languages(limit: Size) -> List<Profile> {
-  [english(limit), french(limit), german(limit), czech(limit), polish(limit)]
 }
 
 test "an exponent may be a digit in a sup element" {

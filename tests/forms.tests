@@ -1,9 +1,10 @@
 // Draws forms, and has the html package say what they would send.
 
 import html
-import nobreak { Profile, Rule, respace_html }
+import nobreak { respace_html }
 import nobreak/languages { french }
 import ../helpers { DrawnProfile, Picks }
+import ../test/support/profiles { everywhere }
 
 const options = `<option>|<OPTION selected>|<option/>|<option data-value="x">|<option value=n>`
   + `|<option title="a value=1">|<option title= value>|<option values>|<option a='b'VALUE>`
@@ -43,8 +44,7 @@ fn values(page: Str) -> List<Text> {
 
 test "a form sends what it sent before" (picks: Picks, drawn: DrawnProfile) {
   page = picks.map(pick => copy scraps[Int(pick) % scraps.size]).join("")
-  everywhere = Rule { name: "everywhere", spacing: :narrow, priority: 0, inserts: true }
-  for profile in [drawn.profile(), french(), Profile { rules: [everywhere], limit: 30 }] {
+  for profile in [drawn.profile(), french(), everywhere(:narrow, limit: 30)] {
     first = respace_html(page, profile)
     expect values(first.text) == values(page)
     expect respace_html(first.text, profile) == first

@@ -3,10 +3,7 @@
 import nobreak { Pattern, Profile, Rule, Spacing, one_of, respace_html }
 import nobreak/languages { english, french }
 import ../helpers { visible }
-
-fn everywhere(spacing: Spacing) -> Profile {
-  Profile { rules: [Rule { name: "everywhere", spacing, priority: 0, inserts: true }], limit: 100 }
-}
+import ../test/support/profiles { everywhere }
 
 // Returns the new HTML, and after it any bonds that were given up. It also tries a second pass.
 fn shown(html: Str, profile: Profile) -> Text {

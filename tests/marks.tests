@@ -1,15 +1,11 @@
 // The smileys and "!=", each of which is one mark. The package isn't asked what a mark is.
 
-import nobreak { Pattern, Profile, Rule, Spacing, one_of, respace }
+import nobreak { Pattern, Profile, Rule, one_of, respace }
 import unicode
-import nobreak/languages { czech, english, french, german, polish }
 import ../helpers { DrawnProfile, Picks, prose, visible }
+import ../test/support/profiles { all_languages, everywhere }
 
 const seven: List<Text> = [":)", ":(", ";)", ":-)", ":-(", ";-)", "!="]
-
-fn everywhere(spacing: Spacing) -> Profile {
-  Profile { rules: [Rule { name: "everywhere", spacing, priority: 0, inserts: true }], limit: 100 }
-}
 
 // Cuts a text of punctuation into the seven, rows of hyphens, and the single characters that are
 // left.
@@ -50,7 +46,7 @@ test "they come out whole under any rules" (before: Picks, after: Picks, drawn: 
 }
 
 const words: List<Text> = ["sad", "Non", "a", "y", "I", "à", "kg", "h", "10", "10:30", "a.fr/b"]
-const profiles: List<Profile> = [english(), french(), german(), czech(), polish()]
+const languages = all_languages()
 
 test "no language removes the space between one of them and a word" (
   before: Picks,
@@ -61,7 +57,7 @@ test "no language removes the space between one of them and a word" (
   right = words[Int(picks[1]) % words.size]
   for mark in seven {
     text = "{prose(before)} § {left} {mark} {right} § {prose(after)}"
-    for profile in profiles {
+    for profile in languages {
       first = respace(text, profile)
       expect unicode.words(first.text.split_text("§").list()[1]).join(" ")
         == "{left} {mark} {right}"
@@ -72,7 +68,7 @@ test "no language removes the space between one of them and a word" (
 
 test "no language puts a space between one of them and a word that it touches" {
   text = "{each("super", "10", "10:30")}{each(seven)}{each("", "voir", "2")}"
-  for profile in profiles { expect respace(text, profile).text == text }
+  for profile in languages { expect respace(text, profile).text == text }
 }
 
 // Shows the text under a rule for the pattern before a gap, and another for it after a gap.

@@ -2,10 +2,11 @@
 // a page is either built from parts whose meaning is known, or read by the html package.
 
 import html
-import nobreak { Profile, Respaced, Rule, respace, respace_html }
+import nobreak { Profile, Respaced, respace, respace_html }
 import unicode
 import nobreak/languages { english, french }
 import ../helpers { DrawnProfile, Picks, cleaned, is_invisible, prose }
+import ../test/support/profiles { tight, tight_rule }
 
 // A part of a page, as it's written and as the plain call should see it.
 data Part { source: Text, text: Text, is_end_tag: Bool = false }
@@ -113,14 +114,14 @@ const scraps: List<Text> =
 
 fn scrappy(picks: [u8]) -> Text { picks.map(pick => one_of(scraps, Int(pick))).join("") }
 
-fn profiles(drawn: DrawnProfile) -> List<Profile> {
-  var tight = drawn.profile()
-  tight.rules.push(Rule { name: "tight", spacing: :absent, priority: 1 })
-  [drawn.profile(), tight, english(), french(6)]
+fn profiles_with(drawn: DrawnProfile) -> List<Profile> {
+  var tightened = drawn.profile()
+  tightened.rules.push(tight_rule(priority: 1))
+  [drawn.profile(), tightened, english(), french(6)]
 }
 
 test "a second pass changes nothing" (picks: Picks, noise: Text, drawn: DrawnProfile) {
-  for profile in profiles(drawn) {
+  for profile in profiles_with(drawn) {
     first = respace_html(scrappy(picks) + noise, profile)
     expect respace_html(first.text, profile) == first
   }
@@ -172,14 +173,13 @@ fn as_a_browser_sees(page: Str) -> Text {
 
 test "a browser finds the same markup and characters" (picks: Picks, drawn: DrawnProfile) {
   page = scrappy(picks)
-  for profile in profiles(drawn) {
+  for profile in profiles_with(drawn) {
     expect as_a_browser_sees(respace_html(page, profile).text) == as_a_browser_sees(page)
   }
 }
 
 test "no markup or reference is made from any five scraps with spaces between them" {
   set_time_limit(120s)
-  tight = Profile { rules: [Rule { name: "tight", spacing: :absent, priority: 0 }], limit: 30 }
   var pages: List<Text> = [""]
   for _ in 0..5 {
     pages = pages.flat_map(page => "< / ! & # 65 lt ;".words().map(scrap => "{page} {scrap}"))

@@ -2,8 +2,9 @@
 // narrow one.
 
 import nobreak { Profile, Rule, one_of, respace }
-import nobreak/languages { czech, english, french, german, polish }
+import nobreak/languages { english, french, polish }
 import ../helpers { Picks, visible }
+import ../test/support/profiles { all_languages, everywhere, tight }
 
 // Returns the new text, once it has seen that nothing is listed and a second pass changes nothing.
 fn shown(text: Str, profile: Profile) -> Text {
@@ -56,26 +57,15 @@ fn one_from(list: Str, pick: u8) -> Text {
   options[Int(pick) % options.size]
 }
 
-// It has no limit, since a row is longer than the mark that it's typed for.
-const everywhere = Profile {
-  rules: [Rule { name: "everywhere", spacing: :narrow, priority: 0, inserts: true }],
-  limit: 1_000_000,
-}
+// A row is longer than the mark that it's typed for, so a real limit would tell them apart.
+const no_limit = 1_000_000
 
 test "prose gets the same spaces with a row as with a real dash" (picks: Picks, extra: u8) {
   text = picks.chunks(2)
     .map(pair => one_from(words, pair[0]) + one_from(joints, pair[pair.size - 1]))
     .join("")
   more = Int(extra) % 4
-  most = everywhere.limit
-  for profile in [
-    everywhere,
-    english(most),
-    french(most),
-    german(most),
-    czech(most),
-    polish(most),
-  ] {
+  for profile in all_languages(no_limit) + [everywhere(:narrow, no_limit)] {
     with_dashes = shown(text.replace("¤", "—"), profile)
     for row in ["-".repeat(2 + more), ".".repeat(3 + more), "\u{2010}\u{2011}"] {
       expect shown(text.replace("¤", row), profile) == with_dashes.replace("—", row)
@@ -85,13 +75,12 @@ test "prose gets the same spaces with a row as with a real dash" (picks: Picks, 
 
 test "a word that looks like an address on either side of a row keeps it, as README.md says" {
   whole = each("km/h--a", "U.S.--a", "said--J.R.R", "see...www.a.fr", "a--b--c--d.fr")
-  expect shown(whole, everywhere) == whole
-  expect shown("a--b--c--d--e.fr", everywhere) == "a^--^b--c--d--e.fr"
-  expect shown("a.fr/--b--c--d--e--", everywhere) == "a.fr/--b--c--d--e^--"
+  expect shown(whole, everywhere(:narrow)) == whole
+  expect shown("a--b--c--d--e.fr", everywhere(:narrow)) == "a^--^b--c--d--e.fr"
+  expect shown("a.fr/--b--c--d--e--", everywhere(:narrow)) == "a.fr/--b--c--d--e^--"
 }
 
 test "a space stays, and is listed, if removing it would make a row" {
-  tight = Profile { rules: [Rule { name: "tight", spacing: :absent, priority: 0 }], limit: 30 }
   text = each("- -", ". . .", "-- -")
   result = respace(text, tight)
   expect result.text == text and result.given_up.size == text.count(" ")
