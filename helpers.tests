@@ -1,6 +1,9 @@
-// Generated profiles, and prose that's dense in the things that rules and tokens depend on.
+// What the tests share: ways to show a result, generated profiles, and prose that's dense in the
+// things that rules and tokens depend on. Fixed profiles are in test/support/profiles.stet.
 
-import ./nobreak { GivenUp, Pattern, Profile, Respaced, Rule, Spacing, one_of }
+import ./nobreak {
+  GivenUp, Pattern, Profile, Respaced, Rule, Spacing, one_of, respace, respace_html,
+}
 
 const spaces = " | | | | | | | | | |  |\u{a0}|\u{202f}|\u{2009}|\n|\t"
 const words = "a|w|J|R|M|Smith|mot|kg|h|com|http|extraordinary|1|10|30|10:30|a.b/c?d"
@@ -19,9 +22,36 @@ pub fn prose(picks: [u8]) -> Text {
 }
 
 // Shows an unbreakable space as ~ and a narrow one as ^.
-pub fn visible(text: Str) -> Text { text.replace("\u{a0}", "~").replace("\u{202f}", "^") }
+pub fn marked(text: Str) -> Text { text.replace("\u{a0}", "~").replace("\u{202f}", "^") }
 
-// The characters that the rules don't see.
+// These two return the call's result, once they've seen that a second pass changes nothing.
+pub fn stable_plain(text: Str, profile: Profile) -> Respaced {
+  result = respace(text, profile)
+  expect respace(result.text, profile) == result
+  result
+}
+
+pub fn stable_html(html: Str, profile: Profile) -> Respaced {
+  result = respace_html(html, profile)
+  expect respace_html(result.text, profile) == result
+  result
+}
+
+// These two do the same, and return the marked text followed by any bonds that were given up.
+pub fn in_plain(text: Str, profile: Profile) -> Text { described(stable_plain(text, profile)) }
+pub fn in_html(html: Str, profile: Profile) -> Text { described(stable_html(html, profile)) }
+
+fn described(result: Respaced) -> Text {
+  var text = marked(result.text)
+  for bond in result.given_up {
+    text.add(" [{bond.left}|{bond.right} {bond.reason.name} by {bond.rule} at {bond.at}]")
+  }
+
+  text
+}
+
+// The characters that the rules don't see. They're listed here by hand, apart from the package's
+// set.
 pub const invisibles =
   "\u{ad}\u{61c}\u{200b}\u{200e}\u{200f}\u{202a}\u{202c}\u{202e}\u{2060}\u{2066}\u{2069}\u{feff}"
 
@@ -30,7 +60,7 @@ pub fn is_invisible(c: Char) -> Bool { invisibles.chars.has(c) }
 pub fn cleaned(text: Str) -> Text { Text.from_chars(text.chars.filter(c => not is_invisible(c))) }
 
 // What a reader sees of a result.
-pub fn as_seen(result: Respaced) -> Respaced {
+pub fn cleaned_result(result: Respaced) -> Respaced {
   Respaced {
     text: cleaned(result.text),
     given_up: result.given_up.map(bond => GivenUp {

@@ -1,10 +1,8 @@
-import ./helpers { Picks, prose, visible }
+import ./helpers { Picks, in_plain, marked, prose }
 import ./test/support/profiles { all_but_french, all_languages }
 
-fn shown(text: Str, profile: Profile) -> Text { visible(nobreak.respace(text, profile).text) }
-
-fn in_english(text: Str) -> Text { shown(text, english()) }
-fn in_french(text: Str) -> Text { shown(text, french()) }
+fn in_english(text: Str) -> Text { in_plain(text, english()) }
+fn in_french(text: Str) -> Text { in_plain(text, french()) }
 
 test in_english {
   "Dr. Lee lifted 10 kg at 20 °C."    => "Dr.~Lee lifted 10~kg at 20~°C."
@@ -60,7 +58,7 @@ test "an elided word before an initial or a reference doesn't change the spaces 
 
 test "capitals that are joined by hyphens are an initial, but the end of a word isn't" {
   result = nobreak.respace("J-P. Sartre, J-M-G. Le Clézio et d'A-M. Roux", french())
-  expect visible(result.text) == "J-P.~Sartre, J-M-G.~Le Clézio et d'A-M.~Roux"
+  expect marked(result.text) == "J-P.~Sartre, J-M-G.~Le Clézio et d'A-M.~Roux"
   expect result.given_up == []
   expect in_english("type-A. Then US-A. Then") == "type-A. Then US-A. Then"
 }
@@ -97,13 +95,13 @@ test "a space stays, and is listed, if removing it would make a smiley" {
 
 test "French keeps the minutes with their hour" {
   result = nobreak.respace("à 14 h 30, en 9 h 05 min, 14h 30, 14h30 ou 14:30", french())
-  expect visible(result.text) == "à~14~h~30, en 9~h~05~min, 14h~30, 14h30 ou 14:30"
+  expect marked(result.text) == "à~14~h~30, en 9~h~05~min, 14h~30, 14h30 ou 14:30"
   expect result.given_up == []
 }
 
 test "minutes that don't fit are listed" {
   result = nobreak.respace("14 h 30", french(6))
-  expect visible(result.text) == "14~h 30"
+  expect marked(result.text) == "14~h 30"
   expect result.given_up.map(bond => "{bond.left}|{bond.right}|{bond.reason.name}")
     == ["h|30|too_long"]
 }
@@ -121,10 +119,10 @@ test "no line breaks inside a French time, and none gains a space" (hours: u8, m
 }
 
 test "the minutes hold as firmly as a unit, and only in French and after h" {
-  expect shown("à 14 h 30", french(7)) == "à 14~h~30"
-  expect shown("h 30 kg", french(5)) == "h~30 kg"
+  expect in_plain("à 14 h 30", french(7)) == "à 14~h~30 [à|14 too_long by short word at 2]"
+  expect in_plain("h 30 kg", french(5)) == "h~30 kg [30|kg too_long by unit at 5]"
   expect in_french("2 h plus tard, 5 m 30, 9 km/h 30") == "2~h plus tard, 5~m 30, 9~km/h 30"
-  expect shown("14 h 30", each(all_but_french())) == "14~h 30"
+  expect in_plain("14 h 30", each(all_but_french())) == "14~h 30"
 }
 
 test "a number at the end of a longer word gets no bond" {
@@ -132,25 +130,25 @@ test "a number at the end of a longer word gets no bond" {
 }
 
 test "German" {
-  expect shown("Das sind z. B. 5 km, d. h. viel (S. 7) !", german())
+  expect in_plain("Das sind z. B. 5 km, d. h. viel (S. 7) !", german())
     == "Das sind z.^B. 5~km, d.^h. viel (S.~7)!"
 }
 
 test "Czech" {
-  expect shown("V lese a u řeky našel Ing. Novák 100 Kč.", czech())
+  expect in_plain("V lese a u řeky našel Ing. Novák 100 Kč.", czech())
     == "V~lese a~u~řeky našel Ing.~Novák 100~Kč."
 }
 
 test "Polish" {
-  expect shown("Idę z psem i w deszczu po 5 zł.", polish()) == "Idę z~psem i~w~deszczu po 5~zł."
+  expect in_plain("Idę z psem i w deszczu po 5 zł.", polish()) == "Idę z~psem i~w~deszczu po 5~zł."
 }
 
 test "a short word lets go before a name, a unit or a mark does" {
   text = "à M. Roux ?"
-  expect shown(text, french(11)) == "à~M.~Roux^?"
-  expect shown(text, french(10)) == "à M.~Roux^?"
-  expect shown(text, french(6)) == "à~M. Roux^?"
-  expect shown("a 10 kg", english(6)) == "a 10~kg"
+  expect in_plain(text, french(11)) == "à~M.~Roux^?"
+  expect in_plain(text, french(10)) == "à M.~Roux^? [à|M. too_long by short word at 2]"
+  expect in_plain(text, french(6)) == "à~M. Roux^? [M.|Roux too_long by title at 6]"
+  expect in_plain("a 10 kg", english(6)) == "a 10~kg [a|10 too_long by short word at 1]"
 }
 
 const narrow_profiles = all_languages(12)

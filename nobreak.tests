@@ -1,70 +1,71 @@
 import unicode
-import ./helpers { DrawnProfile, Picks, as_seen, cleaned, prose, visible }
+import ./helpers { DrawnProfile, Picks, cleaned, cleaned_result, marked, prose, stable_plain }
 import ./test/support/profiles { everywhere_rule }
 
 fn unit(spacing: Spacing = :unbreakable, priority: Int = 0, inserts: Bool = false) -> Rule {
   Rule { name: "unit", left: :number, right: one_of("kg"), spacing, priority, inserts }
 }
 
-fn shown(text: Str, take list: List<Rule>, limit: Size = 100) -> Text {
-  visible(respace(text, Profile { rules: list, limit }).text)
+// Unlike `in_plain`, this leaves out what was given up.
+fn text_by(text: Str, take list: List<Rule>, limit: Size = 100) -> Text {
+  marked(stable_plain(text, Profile { rules: list, limit }).text)
 }
 
 test "a rule replaces whatever spaces its gap had" {
   text = "10{each(" ", "   ", "\u{a0}", "\u{202f}", " \u{2009}")}kg"
-  expect shown(text, [unit(:ordinary)]) == "10 kg"
-  expect shown(text, [unit(:narrow)]) == "10^kg"
-  expect shown(text, [unit(:unbreakable)]) == "10~kg"
+  expect text_by(text, [unit(:ordinary)]) == "10 kg"
+  expect text_by(text, [unit(:narrow)]) == "10^kg"
+  expect text_by(text, [unit(:unbreakable)]) == "10~kg"
 }
 
 test "only a rule that inserts adds a space" {
-  expect shown("10kg", [unit()]) == "10kg"
-  expect shown("10kg", [unit(inserts: true)]) == "10~kg"
+  expect text_by("10kg", [unit()]) == "10kg"
+  expect text_by("10kg", [unit(inserts: true)]) == "10~kg"
 }
 
 test "a gap that no rule matches is left as it was" {
-  expect shown("a  b\u{a0}c,10 kg", [unit()]) == "a  b~c,10~kg"
+  expect text_by("a  b\u{a0}c,10 kg", [unit()]) == "a  b~c,10~kg"
 }
 
 test "line breaks, tabs and the ends of the text are left alone" {
   text = each("", "  ", " a ", "a\nb", "a \r\n b", "a\tb", "a\u{2028}b")
-  expect shown(text, [everywhere_rule(each(Spacing.all))]) == text
+  expect text_by(text, [everywhere_rule(each(Spacing.all))]) == text
 }
 
 test "no rule reaches into a clock time or an address" {
-  expect shown("(10:30,ann@a.fr) http://a.fr/?b=c!", [everywhere_rule(:narrow)])
+  expect text_by("(10:30,ann@a.fr) http://a.fr/?b=c!", [everywhere_rule(:narrow)])
     == "(^10:30^,^ann@a.fr^)^http://a.fr/?b=c^!"
 }
 
 test "no rule cuts an underscore off the start of an address" {
   address = each("_ann@a.fr", "_build/a.txt", "__pycache__/")
-  expect shown(address, [everywhere_rule(:narrow)]) == address
+  expect text_by(address, [everywhere_rule(:narrow)]) == address
 }
 
 test "the higher priority wins, wherever it's listed" {
-  expect shown("10 kg", [unit(:narrow, 2), unit(:unbreakable, 1)]) == "10^kg"
-  expect shown("10 kg", [unit(:narrow, -2), unit(:unbreakable, -1)]) == "10~kg"
-  expect shown("10 kg", [unit(:narrow, 1), unit(:ordinary, 2)]) == "10 kg"
-  expect shown("10kg", [everywhere_rule(:narrow, 1), unit(:unbreakable, 2)]) == "10kg"
+  expect text_by("10 kg", [unit(:narrow, 2), unit(:unbreakable, 1)]) == "10^kg"
+  expect text_by("10 kg", [unit(:narrow, -2), unit(:unbreakable, -1)]) == "10~kg"
+  expect text_by("10 kg", [unit(:narrow, 1), unit(:ordinary, 2)]) == "10 kg"
+  expect text_by("10kg", [everywhere_rule(:narrow, 1), unit(:unbreakable, 2)]) == "10kg"
 }
 
 test "of equal priorities, the first rule wins" {
-  expect shown("10 kg", [unit(:narrow), unit(:unbreakable)]) == "10^kg"
+  expect text_by("10 kg", [unit(:narrow), unit(:unbreakable)]) == "10^kg"
 }
 
 test "an absent space is removed" {
-  expect shown("10 \u{a0}kg", [unit(:absent)]) == "10kg"
-  expect shown("( yes ) !", [everywhere_rule(:absent)]) == "(yes)!"
+  expect text_by("10 \u{a0}kg", [unit(:absent)]) == "10kg"
+  expect text_by("( yes ) !", [everywhere_rule(:absent)]) == "(yes)!"
 }
 
 test "a space stays if removing it would make another word, number, time or address" {
   text = each("two  words", "1 000", "3 ,14", "10 : 30", "use .NET", "a.fr/b ?c", "e \u{301}")
-  expect shown(text, [everywhere_rule(:absent)]) == text
+  expect text_by(text, [everywhere_rule(:absent)]) == text
 }
 
 test "Burmese words and Roman numerals are neither run together nor cut" {
   text = each("ကာ ကာ", "Louis ⅩⅣ")
-  expect shown(text, [everywhere_rule(each(:absent, :ordinary))]) == text
+  expect text_by(text, [everywhere_rule(each(:absent, :ordinary))]) == text
 }
 
 test "a space that had to stay is listed" {
@@ -76,16 +77,16 @@ test "a space that had to stay is listed" {
 }
 
 test "keeping one space doesn't let the next removal merge two tokens" {
-  expect shown("🇫 🇫 🇫", [everywhere_rule(:absent)]) == "🇫 🇫 🇫"
+  expect text_by("🇫 🇫 🇫", [everywhere_rule(:absent)]) == "🇫 🇫 🇫"
 }
 
 test "the weakest bond of a long run is released, and listed" {
   short = Rule { name: "short", left: :short_word(2), spacing: :unbreakable, priority: 1 }
   list: List<Rule> = [short, unit(priority: 2)]
-  expect shown("a bag of 10 kg", list, limit: 8) == "a~bag of~10~kg"
+  expect text_by("a bag of 10 kg", list, limit: 8) == "a~bag of~10~kg"
 
   result = respace("a bag of 10 kg", Profile { rules: list, limit: 7 })
-  expect visible(result.text) == "a~bag of 10~kg"
+  expect marked(result.text) == "a~bag of 10~kg"
   expect result.given_up
     == [GivenUp { at: 9, left: "of", right: "10", rule: "short", reason: :too_long }]
 }
@@ -98,23 +99,23 @@ test "a listed bond shows each side as far as the next space" {
 
 test "a released bond is an ordinary space, whatever the gap had before" {
   text = each("10kg", "10  kg", "10\u{a0}kg")
-  expect shown(text, [unit(each(:narrow, :unbreakable), inserts: true)], limit: 4) == "10 kg"
+  expect text_by(text, [unit(each(:narrow, :unbreakable), inserts: true)], limit: 4) == "10 kg"
 }
 
 test "removing a space is a bond too" {
-  expect shown("10 kg", [unit(:absent)], limit: 4) == "10kg"
-  expect shown("10 kg", [unit(:absent)], limit: 3) == "10 kg"
+  expect text_by("10 kg", [unit(:absent)], limit: 4) == "10kg"
+  expect text_by("10 kg", [unit(:absent)], limit: 3) == "10 kg"
 }
 
 test "what came glued stays glued, and counts toward the limit" {
-  expect shown("(a\u{a0}10 kg)", [unit()], limit: 9) == "(a~10~kg)"
-  expect shown("(a\u{a0}10 kg)", [unit()], limit: each(0, 8)) == "(a~10 kg)"
-  expect shown("10kg", [unit(:absent)], limit: 0) == "10kg"
+  expect text_by("(a\u{a0}10 kg)", [unit()], limit: 9) == "(a~10~kg)"
+  expect text_by("(a\u{a0}10 kg)", [unit()], limit: each(0, 8)) == "(a~10 kg)"
+  expect text_by("10kg", [unit(:absent)], limit: 0) == "10kg"
 }
 
 test "the limit counts characters as a reader does" {
-  expect shown("e\u{301}té 🇫🇷", [everywhere_rule(:narrow)], limit: 5) == "e\u{301}té^🇫🇷"
-  expect shown("e\u{301}té 🇫🇷", [everywhere_rule(:narrow)], limit: 4) == "e\u{301}té 🇫🇷"
+  expect text_by("e\u{301}té 🇫🇷", [everywhere_rule(:narrow)], limit: 5) == "e\u{301}té^🇫🇷"
+  expect text_by("e\u{301}té 🇫🇷", [everywhere_rule(:narrow)], limit: 4) == "e\u{301}té 🇫🇷"
 }
 
 fn other_than_spaces(text: Str) -> List<Char> {
@@ -188,7 +189,7 @@ test "each gap gets what its strongest rule asks for, or is listed" (
   drawn: DrawnProfile,
 ) {
   text = prose(picks)
-  result = as_seen(respace(text, drawn.profile()))
+  result = cleaned_result(respace(text, drawn.profile()))
   var listed = List<(Size, Text)>()
   for gap in seen_gaps(text, result, drawn.profile()) {
     if gap.rule is some(rule) {
@@ -216,7 +217,7 @@ fn can_break_at(c: Char) -> Bool { c is ' ' | '\u{2009}' | '\n' | '\t' }
 test "no bond is in a run that's too long" (picks: Picks, drawn: DrawnProfile) {
   text = prose(picks)
   profile = drawn.profile()
-  result = as_seen(respace(text, profile))
+  result = cleaned_result(respace(text, profile))
   for gap in seen_gaps(text, result, profile) {
     if gap.rule is some(rule) and rule.spacing != :ordinary and gap.after == rule.spacing.space {
       expect run_around(result.text, gap.at) <= profile.limit
@@ -226,7 +227,7 @@ test "no bond is in a run that's too long" (picks: Picks, drawn: DrawnProfile) {
 
 test "each released bond would have made a run too long" (picks: Picks, drawn: DrawnProfile) {
   profile = drawn.profile()
-  result = as_seen(respace(prose(picks), profile))
+  result = cleaned_result(respace(prose(picks), profile))
   for bond in result.given_up.filter(bond => bond.reason == :too_long) {
     rule = profile.rules.first_where(rule => rule.name == bond.rule) else panic("no such rule")
     glued = "{result.text[..bond.at]}{rule.spacing.space}{result.text[bond.at + 1..]}"

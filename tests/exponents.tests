@@ -1,32 +1,9 @@
 // Square and cubic units. A ~ is an unbreakable space, and a ^ is a narrow one.
 
-import nobreak { Profile, Respaced, respace, respace_html }
+import nobreak { Profile, respace, respace_html }
 import nobreak/languages { czech, english, french, german, polish }
-import ../helpers { Picks, prose, visible }
+import ../helpers { Picks, in_html, in_plain, prose }
 import ../test/support/profiles { all_languages }
-
-// Returns the new text, and after it any bonds that were given up.
-fn shown(result: Respaced) -> Text {
-  var text = visible(result.text)
-  for bond in result.given_up {
-    text.add(" [{bond.left}|{bond.right} {bond.reason.name} by {bond.rule} at {bond.at}]")
-  }
-
-  text
-}
-
-// This and `in_html` also try a second pass.
-fn in_plain(text: Str, profile: Profile) -> Text {
-  result = respace(text, profile)
-  expect respace(result.text, profile) == result
-  shown(result)
-}
-
-fn in_html(html: Str, profile: Profile) -> Text {
-  result = respace_html(html, profile)
-  expect respace_html(result.text, profile) == result
-  shown(result)
-}
 
 test "an exponent may be a digit in a sup element" {
   expect in_html(

@@ -1,9 +1,8 @@
 // Draws forms, and has the html package say what they would send.
 
 import html
-import nobreak { respace_html }
 import nobreak/languages { french }
-import ../helpers { DrawnProfile, Picks }
+import ../helpers { DrawnProfile, Picks, stable_html }
 import ../test/support/profiles { everywhere }
 
 const options = `<option>|<OPTION selected>|<option/>|<option data-value="x">|<option value=n>`
@@ -45,8 +44,6 @@ fn values(page: Str) -> List<Text> {
 test "a form sends what it sent before" (picks: Picks, drawn: DrawnProfile) {
   page = picks.map(pick => copy scraps[Int(pick) % scraps.size]).join("")
   for profile in [drawn.profile(), french(), everywhere(:narrow, limit: 30)] {
-    first = respace_html(page, profile)
-    expect values(first.text) == values(page)
-    expect respace_html(first.text, profile) == first
+    expect values(stable_html(page, profile).text) == values(page)
   }
 }

@@ -4,7 +4,10 @@
 import nobreak { GivenUp, Profile, Rule, one_of, respace, respace_html }
 import unicode
 import nobreak/languages { english, french }
-import ../helpers { DrawnProfile, Picks, as_seen, cleaned, invisibles, prose, visible }
+import ../helpers {
+  DrawnProfile, Picks, cleaned, cleaned_result, invisibles, marked, prose, stable_html,
+  stable_plain,
+}
 
 const references: List<(Text, Text)> = [
   ("&lrm;", "\u{200e}"),
@@ -22,28 +25,29 @@ fn as_characters(html: Str) -> Text {
   text
 }
 
-// Returns the new HTML. It also tries a second pass, and the plain call on the same characters.
-fn shown(html: Str, profile: Profile) -> Text {
-  result = respace_html(html, profile)
-  expect result.given_up == [] and respace_html(result.text, profile) == result
+// Returns the marked HTML, once it has seen that nothing is listed, and that the plain call gives
+// the same characters the same spaces.
+fn in_both_calls(html: Str, profile: Profile) -> Text {
+  result = stable_html(html, profile)
+  expect result.given_up == []
   expect respace(as_characters(html), profile).text == as_characters(result.text)
-  visible(result.text)
+  marked(result.text)
 }
 
 test "one beside a gap doesn't defeat its rule" {
-  expect shown("Poids &rlm;: 454 g&lrm;", french()) == "Poids~&rlm;: 454~g&lrm;"
-  expect shown("Oui&#8288;&thinsp;&#8288;?", french()) == "Oui&#8288;^&#8288;?"
-  expect shown("( &lrm;yes&#8203; &rlm;, no )", english()) == "(&lrm;yes&#8203;&rlm;, no)"
+  expect in_both_calls("Poids &rlm;: 454 g&lrm;", french()) == "Poids~&rlm;: 454~g&lrm;"
+  expect in_both_calls("Oui&#8288;&thinsp;&#8288;?", french()) == "Oui&#8288;^&#8288;?"
+  expect in_both_calls("( &lrm;yes&#8203; &rlm;, no )", english()) == "(&lrm;yes&#8203;&rlm;, no)"
 }
 
 test "an added space leaves them with a word or a number after it, or else with what's before" {
-  expect shown("«&rlm;Oui&lrm;»&lrm;?", french()) == "«~&rlm;Oui&lrm;~»&lrm;^?"
-  expect visible(respace_html("<b>Oui</b><i>&lrm;</i><u>?", french()).text)
+  expect in_both_calls("«&rlm;Oui&lrm;»&lrm;?", french()) == "«~&rlm;Oui&lrm;~»&lrm;^?"
+  expect marked(respace_html("<b>Oui</b><i>&lrm;</i><u>?", french()).text)
     == "<b>Oui</b><i>&lrm;</i>^<u>?"
 }
 
 test "one with a space on both sides is in one gap with them" {
-  expect shown("10 &lrm; kg &#8203; ,", english()) == "10~&lrm;kg&#8203;,"
+  expect in_both_calls("10 &lrm; kg &#8203; ,", english()) == "10~&lrm;kg&#8203;,"
 }
 
 test "a listed bond's sides have the ones that touch them" {
@@ -74,7 +78,7 @@ fn chapters(word: Str, limit: Size) -> Profile {
 test "nor does one inside a word, and they count as no characters" {
   html = "Ka&shy;pi&shy;tel &lrm;5"
   listed = each("Kapitel", "Kapi\u{ad}tel")
-  expect shown(html, chapters(listed, 9)) == "Ka&shy;pi&shy;tel~&lrm;5"
+  expect in_both_calls(html, chapters(listed, 9)) == "Ka&shy;pi&shy;tel~&lrm;5"
 
   result = respace_html(html, chapters(listed, 8))
   expect result.text == html
@@ -112,10 +116,9 @@ test "wherever they are, a reader sees what the text gives without them" (
   clean = cleaned(prose(picks))
   text = sprinkled(clean, places)
   for profile in [drawn.profile(), french(8), english(8)] {
-    result = respace(text, profile)
-    expect as_seen(result) == respace(clean, profile)
+    result = stable_plain(text, profile)
+    expect cleaned_result(result) == respace(clean, profile)
     expect without_spaces(result.text) == without_spaces(text)
-    expect respace(result.text, profile) == result
     expect respace_html(text, profile) == result
   }
 }

@@ -2,7 +2,7 @@
 
 import nobreak { Pattern, Profile, Rule, one_of, respace }
 import unicode
-import ../helpers { DrawnProfile, Picks, prose, visible }
+import ../helpers { DrawnProfile, Picks, marked, prose, stable_plain }
 import ../test/support/profiles { all_languages, everywhere }
 
 const seven: List<Text> = [":)", ":(", ";)", ":-)", ":-(", ";-)", "!="]
@@ -58,10 +58,9 @@ test "no language removes the space between one of them and a word" (
   for mark in seven {
     text = "{prose(before)} § {left} {mark} {right} § {prose(after)}"
     for profile in languages {
-      first = respace(text, profile)
-      expect unicode.words(first.text.split_text("§").list()[1]).join(" ")
+      result = stable_plain(text, profile)
+      expect unicode.words(result.text.split_text("§").list()[1]).join(" ")
         == "{left} {mark} {right}"
-      expect respace(first.text, profile) == first
     }
   }
 }
@@ -75,7 +74,7 @@ test "no language puts a space between one of them and a word that it touches" {
 fn bonded_around(pattern: Pattern, text: Str) -> Text {
   rule = Rule { name: "around", spacing: :unbreakable, priority: 0, inserts: true }
   rules: List<Rule> = [Rule { ..rule, left: pattern }, Rule { ..rule, right: pattern }]
-  visible(respace(text, Profile { rules, limit: 100 }).text)
+  marked(respace(text, Profile { rules, limit: 100 }).text)
 }
 
 test "a rule matches one of them if it lists it or takes anything, and not for a part of it" {
@@ -94,7 +93,7 @@ test "each counts toward the limit with all its characters" {
   text = "fine {mark} ok"
 
   fitting = respace(text, Profile { rules, limit: 5 + mark.size })
-  expect visible(fitting.text) == "fine~{mark} ok" and fitting.given_up == []
+  expect marked(fitting.text) == "fine~{mark} ok" and fitting.given_up == []
 
   too_long = respace(text, Profile { rules, limit: 4 + mark.size })
   expect too_long.text == text

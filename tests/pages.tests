@@ -5,7 +5,7 @@ import html
 import nobreak { Profile, Respaced, respace, respace_html }
 import unicode
 import nobreak/languages { english, french }
-import ../helpers { DrawnProfile, Picks, cleaned, is_invisible, prose }
+import ../helpers { DrawnProfile, Picks, cleaned, is_invisible, prose, stable_html }
 import ../test/support/profiles { tight, tight_rule }
 
 // A part of a page, as it's written and as the plain call should see it.
@@ -184,9 +184,7 @@ test "no markup or reference is made from any five scraps with spaces between th
   for _ in 0..5 {
     pages = pages.flat_map(page => "< / ! & # 65 lt ;".words().map(scrap => "{page} {scrap}"))
     for page in pages {
-      first = respace_html(page, tight)
-      expect as_a_browser_sees(first.text) == as_a_browser_sees(page)
-      expect respace_html(first.text, tight) == first
+      expect as_a_browser_sees(stable_html(page, tight).text) == as_a_browser_sees(page)
     }
   }
 }

@@ -3,15 +3,8 @@
 
 import nobreak { Profile, Rule, one_of, respace }
 import nobreak/languages { english, french, polish }
-import ../helpers { Picks, visible }
+import ../helpers { Picks, in_plain, marked, stable_plain }
 import ../test/support/profiles { all_languages, everywhere, tight }
-
-// Returns the new text, once it has seen that nothing is listed and a second pass changes nothing.
-fn shown(text: Str, profile: Profile) -> Text {
-  result = respace(text, profile)
-  expect result.given_up == [] and respace(result.text, profile) == result
-  visible(result.text)
-}
 
 fn before_listed(list: Str, limit: Size = 30) -> Profile {
   rule = Rule {
@@ -26,25 +19,25 @@ fn before_listed(list: Str, limit: Size = 30) -> Profile {
 }
 
 test "the rules see the words beside a row" {
-  expect shown("It weighed 10 kg--a lot, said--Mr. Smith", english())
+  expect in_plain("It weighed 10 kg--a lot, said--Mr. Smith", english())
     == "It weighed 10~kg--a~lot, said--Mr.~Smith"
-  expect shown("Tak...a potem", polish()) == "Tak...a~potem"
-  expect shown("Quoi...vraiment?Non", french()) == "Quoi...vraiment^?Non"
+  expect in_plain("Tak...a potem", polish()) == "Tak...a~potem"
+  expect in_plain("Quoi...vraiment?Non", french()) == "Quoi...vraiment^?Non"
 }
 
 test "a rule matches a row if it lists just that one" {
-  expect shown("wait...what a--b c---d", before_listed("-- ...")) == "wait~...what a~--b c---d"
-  expect shown("a --- b", before_listed("-- ---")) == "a~--- b"
+  expect in_plain("wait...what a--b c---d", before_listed("-- ...")) == "wait~...what a~--b c---d"
+  expect in_plain("a --- b", before_listed("-- ---")) == "a~--- b"
 }
 
 test "a row in an address is part of it" {
   address = each("xn--caf-dma.fr", "jean--luc@a.fr", "https://a.fr/x--y", "a.fr/v1...v2?x=1")
-  expect shown(address, before_listed("-- ...")) == address
+  expect in_plain(address, before_listed("-- ...")) == address
 }
 
 test "a row counts toward the limit with all its characters" {
   row = each("--", "-----", "...", "....")
-  expect shown("a {row}b", before_listed(row, 3 + row.size)) == "a~{row}b"
+  expect in_plain("a {row}b", before_listed(row, 3 + row.size)) == "a~{row}b"
   expect respace("a {row}b", before_listed(row, 2 + row.size)).given_up.size == 1
 }
 
@@ -66,18 +59,19 @@ test "prose gets the same spaces with a row as with a real dash" (picks: Picks, 
     .join("")
   more = Int(extra) % 4
   for profile in all_languages(no_limit) + [everywhere(:narrow, no_limit)] {
-    with_dashes = shown(text.replace("¤", "—"), profile)
+    dashed = stable_plain(text.replace("¤", "—"), profile)
+    expect dashed.given_up == []
     for row in ["-".repeat(2 + more), ".".repeat(3 + more), "\u{2010}\u{2011}"] {
-      expect shown(text.replace("¤", row), profile) == with_dashes.replace("—", row)
+      expect in_plain(text.replace("¤", row), profile) == marked(dashed.text).replace("—", row)
     }
   }
 }
 
 test "a word that looks like an address on either side of a row keeps it, as README.md says" {
   whole = each("km/h--a", "U.S.--a", "said--J.R.R", "see...www.a.fr", "a--b--c--d.fr")
-  expect shown(whole, everywhere(:narrow)) == whole
-  expect shown("a--b--c--d--e.fr", everywhere(:narrow)) == "a^--^b--c--d--e.fr"
-  expect shown("a.fr/--b--c--d--e--", everywhere(:narrow)) == "a.fr/--b--c--d--e^--"
+  expect in_plain(whole, everywhere(:narrow)) == whole
+  expect in_plain("a--b--c--d--e.fr", everywhere(:narrow)) == "a^--^b--c--d--e.fr"
+  expect in_plain("a.fr/--b--c--d--e--", everywhere(:narrow)) == "a.fr/--b--c--d--e^--"
 }
 
 test "a space stays, and is listed, if removing it would make a row" {
