@@ -1,6 +1,7 @@
 // What the tests share: ways to show a result, generated profiles, and prose that's dense in the
 // things that rules and tokens depend on. Fixed profiles are in test/support/profiles.stet.
 
+import unicode
 import ./nobreak {
   GivenUp, Pattern, Profile, Respaced, Rule, Spacing, one_of, respace, respace_html,
 }
@@ -11,15 +12,25 @@ const marks = ".|.|,|:|:|;|?|!|/|@|-|'|%|=|(|)|«|»|::|[|]:|[::1]:|~|\\|../|--|
 const smileys = ":)|:-(|;)|!=|:-|;-"
 const oddities = "e\u{301}|\u{301}|\u{ad}|🇫|👩|\u{200d}"
 
-const fragments: List<Text> =
-  "{spaces}|{words}|{marks}|{smileys}|{oddities}".split('|').map(s => copy s)
-
 // Longer texts would only slow the tests down. test/large.stet has the long ones.
 pub type Picks = List<u8> where it.size <= 200
 
-pub fn prose(picks: [u8]) -> Text {
-  picks.map(pick => copy fragments[Int(pick) % fragments.size]).join("")
+pub fn picked(options: [Str], pick: Int) -> Text { options[pick % options.size] }
+
+// Joins one of `pieces` for each pick. They have a | between them.
+pub fn drawn_text(pieces: Str, picks: [u8]) -> Text {
+  options = pieces.split('|').list()
+  picks.map(pick => picked(options, pick)).join("")
 }
+
+pub fn prose(picks: [u8]) -> Text {
+  drawn_text("{spaces}|{words}|{marks}|{smileys}|{oddities}", picks)
+}
+
+// This asks Unicode, and not the package.
+pub fn is_space(c: Char) -> Bool { unicode.category(c) == :space_separator }
+
+pub fn other_than_spaces(text: Str) -> List<Char> { text.chars.filter(c => not is_space(c)) }
 
 // Shows an unbreakable space as ~ and a narrow one as ^.
 pub fn marked(text: Str) -> Text { text.replace("\u{a0}", "~").replace("\u{202f}", "^") }

@@ -1,5 +1,7 @@
+import ./helpers { drawn_text }
+
 // Shows inline markup in (), an inline end tag in (/), code in [] and a line break in ||.
-fn shown(html: Str) -> Text {
+fn outline(html: Str) -> Text {
   items(html)
     .map(item => match item.sort {
       :character(c) | :invisible(c) => "{c}"
@@ -16,21 +18,21 @@ const inline_names = "a abbr b cite del em i ins mark q s small span strong sub 
 
 test "nineteen tags are inline, in either case" {
   for name in "{inline_names} {inline_names.upper_ascii()}".words() {
-    expect shown("<{name} x>é</{name}>") == "(<{name} x>)é(/</{name}>)"
+    expect outline("<{name} x>é</{name}>") == "(<{name} x>)é(/</{name}>)"
   }
 }
 
 test "all other markup is a line break" {
   markup = each("<p>", "</p>", "<br/>", "<bb>", "<b-x>", "</code>", "</script>", "<!x>", "<?x '>")
-  expect shown("a{markup}b") == "a|{markup}|b"
+  expect outline("a{markup}b") == "a|{markup}|b"
 }
 
 test "any other < is text" {
   text = each("<", "</", "< b>", "<1>", "</ b>", "</>", "<é>", "<<", "a>")
-  expect shown(text) == text
+  expect outline(text) == text
 }
 
-test "a reference is one item" { expect shown("&lt;b&gt;&zork;&amp") == "<b>¤&amp" }
+test "a reference is one item" { expect outline("&lt;b&gt;&zork;&amp") == "<b>¤&amp" }
 
 test "a tag ends at the first > outside a quoted value" {
   tag = each(
@@ -44,12 +46,12 @@ test "a tag ends at the first > outside a quoted value" {
     `<a x=>`,
   )
 
-  expect shown("{tag}\"'>") == "({tag})\"'>"
+  expect outline("{tag}\"'>") == "({tag})\"'>"
 }
 
 test "a comment ends at the next -->" {
   comment = each("<!---->", "<!-- > <p> -- -->", "<!--> -->", "<!-- --->")
-  expect shown("{comment}a-->") == "({comment})a-->"
+  expect outline("{comment}a-->") == "({comment})a-->"
 }
 
 fn whole(name: Str, element: Str) -> Text {
@@ -60,32 +62,32 @@ test "each of the seven elements ends at the first end tag of its name" {
   name = each("code", "kbd", "samp", "pre", "script", "style", "textarea")
   inside = each("", "<{name}>", "</{name}x></p>", "a<b", `if(a<b)x="</p>";`)
   element = "<{name} x='</{name}>'>{inside}</{name.upper_ascii()}>"
-  expect shown("{element}a</{name}>") == "{whole(name, element)}a|</{name}>|"
-  expect shown("<{name}></{name}\n>a") == "{whole(name, "<{name}></{name}\n>")}a"
+  expect outline("{element}a</{name}>") == "{whole(name, element)}a|</{name}>|"
+  expect outline("<{name}></{name}\n>a") == "{whole(name, "<{name}></{name}\n>")}a"
 }
 
 test "what's inside other markup isn't an end tag, but a script holds no markup" {
   inside = each("<!-- </pre> -->", "<a x='</pre>'>", "<script>'</pre>'</script>")
-  expect shown("<pre>{inside}</pre>a") == "|<pre>{inside}</pre>|a"
-  expect shown("<script><!--</script>a") == "|<script><!--</script>|a"
+  expect outline("<pre>{inside}</pre>a") == "|<pre>{inside}</pre>|a"
+  expect outline("<script><!--</script>a") == "|<script><!--</script>|a"
 }
 
 test "an option with no value runs to the next tag of an option or a list of them" {
   start = each("<option>", "<OPTION/>", "<option a=value>", "<option =value>", "<option values>")
   inside = each("a ?", "<p>a<b>", "<!-- </option> -->a", "<options>a", "a<b</option>b")
   end = "<{each("/option", "option value", "optgroup", "/optgroup", "select", "/DATALIST")}>"
-  expect shown("{start}{inside}{end}a") == "|{start}{inside}{end}|a"
-  expect shown("{start}{inside}") == "|{start}{inside}|"
+  expect outline("{start}{inside}{end}a") == "|{start}{inside}{end}|a"
+  expect outline("{start}{inside}") == "|{start}{inside}|"
 }
 
 test "an option with a value is only its tag" {
   tag = each("<option value>", "<option/VALUE=''>", "<option a='>'value = b c>")
-  expect shown("{tag}a") == "|{tag}|a"
+  expect outline("{tag}a") == "|{tag}|a"
 }
 
 test "an option and an element that overlap are both kept" {
   both = each("<option><pre></option>a</pre>", "<pre><option></pre>a</option>")
-  expect shown("{both}b") == "|{both}|b"
+  expect outline("{both}b") == "|{both}|b"
 }
 
 test "what's never closed takes in the rest" {
@@ -95,7 +97,6 @@ test "what's never closed takes in the rest" {
 }
 
 test "the items of any text add up to it" (picks: List<u8>) {
-  pieces = "<|</|>|b|pre|script|<!--|-->|!| |=|'|&|#|1|;|é".split('|').list()
-  html = picks.map(pick => pieces[Int(pick) % pieces.size]).join("")
+  html = drawn_text("<|</|>|b|pre|script|<!--|-->|!| |=|'|&|#|1|;|é", picks)
   expect items(html).map(item => item.source).join("") == html
 }

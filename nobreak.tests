@@ -1,5 +1,7 @@
 import unicode
-import ./helpers { DrawnProfile, Picks, cleaned, cleaned_result, marked, prose, stable_plain }
+import ./helpers {
+  DrawnProfile, Picks, cleaned, cleaned_result, marked, other_than_spaces, prose, stable_plain,
+}
 import ./test/support/profiles { everywhere_rule }
 
 fn unit(spacing: Spacing = :unbreakable, priority: Int = 0, inserts: Bool = false) -> Rule {
@@ -116,10 +118,6 @@ test "what came glued stays glued, and counts toward the limit" {
 test "the limit counts characters as a reader does" {
   expect text_by("e\u{301}té 🇫🇷", [everywhere_rule(:narrow)], limit: 5) == "e\u{301}té^🇫🇷"
   expect text_by("e\u{301}té 🇫🇷", [everywhere_rule(:narrow)], limit: 4) == "e\u{301}té 🇫🇷"
-}
-
-fn other_than_spaces(text: Str) -> List<Char> {
-  text.char_list().filter(c => unicode.category(c) != :space_separator)
 }
 
 test "only spacing changes" (picks: Picks, noise: Text, drawn: DrawnProfile) {

@@ -2,7 +2,7 @@
 
 import html
 import nobreak/languages { french }
-import ../helpers { DrawnProfile, Picks, stable_html }
+import ../helpers { DrawnProfile, Picks, drawn_text, stable_html }
 import ../test/support/profiles { everywhere }
 
 const options = `<option>|<OPTION selected>|<option/>|<option data-value="x">|<option value=n>`
@@ -14,8 +14,6 @@ const others = "<b>|</b>|<br>|<options>|<code>|</code>|<pre>|</pre>|<textarea>a 
   + "|<!-- </option> -->|<a x='</select>'>|<script>'<option>'</script>"
 
 const texts = "10 kg|Oui?|à |&nbsp;| , |«a»|:|10 kg|Oui?|à "
-
-const scraps: List<Text> = "{options}|{ends}|{others}|{texts}".split('|').map(scrap => copy scrap)
 
 // Returns what each option and each textarea of the page would send.
 fn values(page: Str) -> List<Text> {
@@ -42,7 +40,7 @@ fn values(page: Str) -> List<Text> {
 }
 
 test "a form sends what it sent before" (picks: Picks, drawn: DrawnProfile) {
-  page = picks.map(pick => copy scraps[Int(pick) % scraps.size]).join("")
+  page = drawn_text("{options}|{ends}|{others}|{texts}", picks)
   for profile in [drawn.profile(), french(), everywhere(:narrow, limit: 30)] {
     expect values(stable_html(page, profile).text) == values(page)
   }

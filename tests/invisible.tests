@@ -5,8 +5,8 @@ import nobreak { GivenUp, Profile, Rule, one_of, respace, respace_html }
 import unicode
 import nobreak/languages { english, french }
 import ../helpers {
-  DrawnProfile, Picks, cleaned, cleaned_result, invisibles, marked, prose, stable_html,
-  stable_plain,
+  DrawnProfile, Picks, cleaned, cleaned_result, invisibles, marked, other_than_spaces, prose,
+  stable_html, stable_plain,
 }
 
 const references: List<(Text, Text)> = [
@@ -104,10 +104,6 @@ fn sprinkled(text: Str, places: [u8]) -> Text {
   pieces.join("")
 }
 
-fn without_spaces(text: Str) -> List<Char> {
-  text.chars.filter(c => unicode.category(c) != :space_separator)
-}
-
 test "wherever they are, a reader sees what the text gives without them" (
   picks: Picks,
   places: Picks,
@@ -118,7 +114,7 @@ test "wherever they are, a reader sees what the text gives without them" (
   for profile in [drawn.profile(), french(8), english(8)] {
     result = stable_plain(text, profile)
     expect cleaned_result(result) == respace(clean, profile)
-    expect without_spaces(result.text) == without_spaces(text)
+    expect other_than_spaces(result.text) == other_than_spaces(text)
     expect respace_html(text, profile) == result
   }
 }

@@ -2,7 +2,7 @@
 
 import nobreak { Pattern, Profile, Rule, one_of, respace }
 import unicode
-import ../helpers { DrawnProfile, Picks, marked, prose, stable_plain }
+import ../helpers { DrawnProfile, Picks, marked, picked, prose, stable_plain }
 import ../test/support/profiles { all_languages, everywhere }
 
 const seven: List<Text> = [":)", ":(", ";)", ":-)", ":-(", ";-)", "!="]
@@ -53,8 +53,8 @@ test "no language removes the space between one of them and a word" (
   picks: [u8; 2],
   after: Picks,
 ) {
-  left = words[Int(picks[0]) % words.size]
-  right = words[Int(picks[1]) % words.size]
+  left = picked(words, picks[0])
+  right = picked(words, picks[1])
   for mark in seven {
     text = "{prose(before)} § {left} {mark} {right} § {prose(after)}"
     for profile in languages {

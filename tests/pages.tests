@@ -5,7 +5,9 @@ import html
 import nobreak { Profile, Respaced, respace, respace_html }
 import unicode
 import nobreak/languages { english, french }
-import ../helpers { DrawnProfile, Picks, cleaned, is_invisible, prose, stable_html }
+import ../helpers {
+  DrawnProfile, Picks, cleaned, drawn_text, is_invisible, is_space, picked, prose, stable_html,
+}
 import ../test/support/profiles { tight, tight_rule }
 
 // A part of a page, as it's written and as the plain call should see it.
@@ -13,13 +15,9 @@ data Part { source: Text, text: Text, is_end_tag: Bool = false }
 
 fn Part.is_space(self) -> Bool { @text.char_list() is [c] and is_space(c) }
 
-fn is_space(c: Char) -> Bool { unicode.category(c) == :space_separator }
-
 const start_tags: List<Text> = ["<b>", "<A href='a ?' title=\"> !\">", "<!-- 10 kg ? -->", "<wbr>"]
 const end_tags: List<Text> = ["</b>", "</SPAN >"]
 const breaks: List<Text> = ["<br>", "</p>", "<pre>a ? <b> b</pre>", "<script>a<b ?1 :2</script>"]
-
-fn one_of(list: [Text], pick: Int) -> Text { list[pick % list.size] }
 
 // Puts markup among the characters of `text`, and writes some of them as references.
 fn dressed(text: Str, choices: [u8]) -> List<Part> {
@@ -30,9 +28,9 @@ fn dressed(text: Str, choices: [u8]) -> List<Part> {
       used += 1
       pick = choice / 12
       match choice % 12 {
-        1 | 2 => parts.push(Part { source: one_of(start_tags, pick), text: "" })
-        3 | 4 => parts.push(Part { source: one_of(end_tags, pick), text: "", is_end_tag: true })
-        5 => parts.push(Part { source: one_of(breaks, pick), text: "\n" })
+        1 | 2 => parts.push(Part { source: picked(start_tags, pick), text: "" })
+        3 | 4 => parts.push(Part { source: picked(end_tags, pick), text: "", is_end_tag: true })
+        5 => parts.push(Part { source: picked(breaks, pick), text: "\n" })
         way => {
           source = if way == 6 {
             "&#{Int(c)};"
@@ -109,10 +107,9 @@ const scrap_spaces = " | | | | | | |&nbsp;|&#32;|\n"
 const scrap_text = "<|<|</|/|>|!|?|&|&|;|;|#|x|b|1|amp|&euro;|&lt;|&zork;|=|\"|'|é|:|)"
 const scrap_markup = "<b>|</b>|<br>|<!-- a ? -->|<code>a ?</code>|<kbd></kbd>|<style>a :b</style>"
 
-const scraps: List<Text> =
-  "{scrap_spaces}|{scrap_text}|{scrap_markup}".split('|').map(scrap => copy scrap)
-
-fn scrappy(picks: [u8]) -> Text { picks.map(pick => one_of(scraps, Int(pick))).join("") }
+fn scrappy(picks: [u8]) -> Text {
+  drawn_text("{scrap_spaces}|{scrap_text}|{scrap_markup}", picks)
+}
 
 fn profiles_with(drawn: DrawnProfile) -> List<Profile> {
   var tightened = drawn.profile()

@@ -3,7 +3,7 @@
 
 import nobreak { Profile, Rule, one_of, respace }
 import nobreak/languages { english, french, polish }
-import ../helpers { Picks, in_plain, marked, stable_plain }
+import ../helpers { Picks, drawn_text, in_plain, marked, stable_plain }
 import ../test/support/profiles { all_languages, everywhere, tight }
 
 fn before_listed(list: Str, limit: Size = 30) -> Profile {
@@ -45,17 +45,12 @@ test "a row counts toward the limit with all its characters" {
 const words = "a|w|à|kg|m²|Smith|e-mail|it's|10|3,14|2.5|2.5kg|10kg|10:30|Mr. X|J. R|_a"
 const joints = "¤|¤|¤|¤|¤| | | ¤|¤ | ¤ |? |¤? |!¤|,¤|¤»|)¤(|:¤| , "
 
-fn one_from(list: Str, pick: u8) -> Text {
-  options = list.split('|').list()
-  options[Int(pick) % options.size]
-}
-
 // A row is longer than the mark that it's typed for, so a real limit would tell them apart.
 const no_limit = 1_000_000
 
 test "prose gets the same spaces with a row as with a real dash" (picks: Picks, extra: u8) {
   text = picks.chunks(2)
-    .map(pair => one_from(words, pair[0]) + one_from(joints, pair[pair.size - 1]))
+    .map(pair => drawn_text(words, pair.first_items(1)) + drawn_text(joints, pair.last_items(1)))
     .join("")
   more = Int(extra) % 4
   for profile in all_languages(no_limit) + [everywhere(:narrow, no_limit)] {
