@@ -129,17 +129,17 @@ test "a number at the end of a longer word gets no bond" {
   expect in_english("m=10 kg") == "m=10 kg"
 }
 
-test "German" {
+test "German spaces its abbreviations, units, references and punctuation" {
   expect in_plain("Das sind z. B. 5 km, d. h. viel (S. 7) !", german())
     == "Das sind z.^B. 5~km, d.^h. viel (S.~7)!"
 }
 
-test "Czech" {
+test "Czech bonds its short words, titles and currency" {
   expect in_plain("V lese a u řeky našel Ing. Novák 100 Kč.", czech())
     == "V~lese a~u~řeky našel Ing.~Novák 100~Kč."
 }
 
-test "Polish" {
+test "Polish bonds its short words and currency" {
   expect in_plain("Idę z psem i w deszczu po 5 zł.", polish()) == "Idę z~psem i~w~deszczu po 5~zł."
 }
 

@@ -22,12 +22,12 @@ test "nineteen tags are inline, in either case" {
   }
 }
 
-test "all other markup is a line break" {
+test "markup that's neither inline nor code is a line break" {
   markup = each("<p>", "</p>", "<br/>", "<bb>", "<b-x>", "</code>", "</script>", "<!x>", "<?x '>")
   expect outline("a{markup}b") == "a|{markup}|b"
 }
 
-test "any other < is text" {
+test "a < that begins no markup is text" {
   text = each("<", "</", "< b>", "<1>", "</ b>", "</>", "<é>", "<<", "a>")
   expect outline(text) == text
 }
@@ -58,7 +58,7 @@ fn whole(name: Str, element: Str) -> Text {
   if name is "code" | "kbd" | "samp" { "[{element}]" } else { "|{element}|" }
 }
 
-test "each of the seven elements ends at the first end tag of its name" {
+test "an element that's kept whole ends at the first end tag of its name" {
   name = each("code", "kbd", "samp", "pre", "script", "style", "textarea")
   inside = each("", "<{name}>", "</{name}x></p>", "a<b", `if(a<b)x="</p>";`)
   element = "<{name} x='</{name}>'>{inside}</{name.upper_ascii()}>"
@@ -90,7 +90,7 @@ test "an option and an element that overlap are both kept" {
   expect outline("{both}b") == "|{both}|b"
 }
 
-test "what's never closed takes in the rest" {
+test "markup that's never closed takes in the rest" {
   start =
     each("<b", "</b", "<b x='>", "<!-- >", "<!", "<?", "<code>", "<code/>", "<pre>", "<style>")
   expect items("a{start} b? c").map(item => copy item.source) == ["a", "{start} b? c"]

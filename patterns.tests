@@ -51,7 +51,10 @@ test "any capitals that are joined by hyphens are an initial" (first: Capital, r
   expect not ends_with(:initial, initial)
 }
 
-test "they aren't if any part is something else" (before: Capitals, after: Capitals) {
+test "a hyphenated word is no initial if any part of it isn't a lone capital" (
+  before: Capitals,
+  after: Capitals,
+) {
   var word = copy each("", "d'")
   for capital in before { word.add("{capital.text()}{capital.hyphen.text()}") }
 

@@ -14,13 +14,13 @@ test "a name or a number is read as its character" {
   expect read_whole("&#x10FFFF;") == '\u{10ffff}'
 }
 
-test "any other name or number has no character" {
+test "an unknown name or an invalid number has no character" {
   expect read_whole(each("&zork;", "&AMP;", "&a1;", "&check;")) is none
   expect read_whole(each("&#0;", "&#xD800;", "&#x110000;", "&#4294967529;", "&#{"9".repeat(30)};"))
     is none
 }
 
-test "any other ampersand is text" {
+test "an ampersand that begins no reference is text" {
   text = each("", "&", "&;", "&amp", "&amp ;", "& amp;", "&#;", "&#x;", "&#e9;", "&1;", "&é;")
   expect first_reference(text) is none
 }

@@ -64,7 +64,7 @@ fn run_length(lengths: [Size], kept: [Bool], bond: Int) -> Int {
   lengths[first..=last].sum() + last - first
 }
 
-test "it's the same as releasing the weakest bonds one at a time" (
+test "choosing bonds is the same as releasing the weakest bonds one at a time" (
   drawn: List<(u8, u8)>,
   limit: u8,
 ) {

@@ -136,7 +136,7 @@ test "where a character ends doesn't depend on what follows it" (picks: [u8; 12]
   expect cut_keeps_first_grapheme(noise)
 }
 
-test "nor does it in any text of four such code points" {
+test "where a character ends doesn't depend on what follows, in any four sorts of code point" {
   var all: List<Text> = [""]
   for _ in 0..4 {
     all = all.flat_map(text => grapheme_parts.char_list().map(c => "{text}{c}"))

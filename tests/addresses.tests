@@ -136,7 +136,7 @@ test "clock times and addresses come out as they went in, under any rules" (
 // What an author may put in an address, to style a part of it or to let it wrap.
 const unseen_markup: List<Text> = ["<wbr>", "<WBR/>", "<b>", "</span>", "<!-- ? -->"]
 
-test "so do they in HTML, with markup that a reader doesn't see at any place inside" (
+test "a clock time or an address stays whole with unseen markup at any place inside" (
   sort: Sort,
   rolls: [u8; 32],
 ) {

@@ -14,13 +14,13 @@ test "an exponent may be a digit in a sup element" {
     == `<b>900</b>~ft<SUP class="e">2</SUP>, or 9.8~m/s<sup>2</sup>`
 }
 
-test "it may be a reference or a character" {
+test "an exponent may be a reference or a character" {
   expect in_html("4 mm&sup2; und 2 dm&#179;", german()) == "4~mm&sup2; und 2~dm&#179;"
   expect in_plain("4 mm², 5 km³, 3 mi² nebo 9,8 m/s²", czech())
     == "4~mm², 5~km³, 3~mi² nebo 9,8~m/s²"
 }
 
-test "it's one character toward the limit, and its bond has a unit's priority" {
+test "an exponent is one character toward the limit, and its unit outranks a short word" {
   expect in_html("à 45 m<sup>2</sup>", french(7)) == "à~45~m<sup>2</sup>"
   expect in_html("à 45 m<sup>2</sup>", french(6))
     == "à 45~m<sup>2</sup> [à|45 too_long by short word at 2]"
@@ -28,7 +28,7 @@ test "it's one character toward the limit, and its bond has a unit's priority" {
   expect in_plain("16 mm²", polish(5)) == "16 mm² [16|mm² too_long by unit at 2]"
 }
 
-test "other raised text is no unit, and no space is added" {
+test "raised text that isn't a unit's exponent makes no unit, and no space is added" {
   html = "le m<sup>2</sup>, 45m<sup>2</sup>, 5 M<sup>2</sup>, 3 x<sup>2</sup>, 5 m<sup>4</sup>, "
     + "5 m<sup>23</sup>, <code>45 m<sup>2</sup></code>"
   expect in_html(html, french()) == html
@@ -62,7 +62,6 @@ test "each unit takes each exponent in every language, and comes out as it was w
   }
 }
 
-// This is rule 10 of NOTES.md.
 test "a unit gets the same spaces with inline tags as without" {
   expect in_plain("45 m2", french()) == "45~m2"
   unit = each("m<sup>2</sup>", "m<sub>2</sub>", "<sup>m2</sup>", "<i>m</i><sup><b>2</b></sup>")
@@ -100,7 +99,7 @@ fn expect_bonded_alike(before: Str, after: Str, profile: Profile) {
   }
 }
 
-test "a number stays with it just where it would with a plain unit, whatever touches its end" {
+test "a square or cubic unit is bonded just where a plain one is, whatever touches its end" {
   endings = "|5|a|,|.|:|;|?|-|/|(|)|»| ".split('|').list()
   profile = french(each(7, 30))
   for first in endings {
@@ -108,7 +107,11 @@ test "a number stays with it just where it would with a plain unit, whatever tou
   }
 }
 
-test "and in drawn prose, under any limit" (before: Picks, after: Picks, limit: u8) {
+test "a square or cubic unit is bonded just where a plain one is, in drawn prose at any limit" (
+  before: Picks,
+  after: Picks,
+  limit: u8,
+) {
   profiles = all_languages(Int(limit) % 16)
   expect_bonded_alike(prose(before), prose(after), profiles[Int(limit) % profiles.size])
 }

@@ -11,7 +11,7 @@ test "the rules see through inline tags, and attributes are left alone" {
     == `<p>«~<i>Déjà</i>~» 10~<b>kg</b>, dit <a href="/x?a=1" title="a > b ?">M.~Roux</a>^!</p>`
 }
 
-test "README.md's example" {
+test "README.md's example of HTML gives what it says" {
   expect in_html("<p>10 <b>kg</b> &amp; <a href='/?a'>M. Roux</a>!</p>", french())
     == "<p>10~<b>kg</b> &amp; <a href='/?a'>M.~Roux</a>^!</p>"
 }
@@ -29,7 +29,7 @@ test "references are read, and stay as written" {
     == "&laquo;~D&eacute;j&agrave;~&raquo; &amp; 10&nbsp;kg^? &#224;~Paris &zork; fin"
 }
 
-test "other markup acts as a line break" {
+test "markup that isn't inline acts as a line break" {
   start = `<!DOCTYPE html><style>a{b:c;}</style><li>10 </li><li>kg<br>? <pre>Oui ?</pre>`
     + `<script>if(a<b)x="</p>";</script>`
   expect in_html("{start}Non?", french()) == "{start}Non^?"
@@ -49,7 +49,7 @@ test "the limit and the list leave markup out, and count a reference as one char
     == "<i>a</i> <b>10</b>~kg [a|10 too_long by short word at 8]"
 }
 
-test "a position is that of the gap's first space in the new HTML" {
+test "a listed bond's position is that of its gap's first space in the new HTML" {
   expect in_html("à <b>oui</b><i>?", french(3))
     == "à <b>oui</b> <i>? [à|oui too_long by short word at 2]"
       + " [oui|? too_long by high punctuation at 13]"
@@ -81,7 +81,7 @@ test "words aren't run together across a tag" {
     == "use <b>.NET</b> [use|.NET would_merge by everywhere at 3]"
 }
 
-test "what's unfinished is left alone" {
+test "unfinished markup is left alone" {
   expect in_html(`Oui? 1 < 2? <a href="x>Non?`, french()) == `Oui^? 1 < 2^? <a href="x>Non?`
   expect in_html("Oui? <pre>Non?", french()) == "Oui^? <pre>Non?"
   expect in_html("", french()) == ""
@@ -93,7 +93,7 @@ test "a code element is one piece, and nothing in it changes" {
   expect in_html("a <samp>x , y", english()) == "a~<samp>x , y"
 }
 
-test "all the characters of its text count toward the limit" {
+test "all the characters of a code element's text count toward the limit" {
   expect in_html("<code>a b</code>:", french(5)) == "<code>a b</code>~:"
   expect in_html("<code>a b</code>:", french(4))
     == "<code>a b</code> : [a b|: too_long by colon at 16]"
@@ -104,12 +104,12 @@ test "all the characters of its text count toward the limit" {
     == "a {code} [a| <&zork;e\u{301}\n too_long by short word at 1]"
 }
 
-test "an empty one is still a piece" {
+test "an empty code element is still a piece" {
   expect in_html("a<code></code><b><kbd></kbd></b>a", everywhere(:narrow))
     == "a^<code></code>^<b><kbd></kbd></b>^a"
 }
 
-test "only a rule for anything matches it" {
+test "only a rule for anything matches a code element" {
   pattern =
     each<Pattern>(:word, :capitalized, :short_word(9), :initial, :number, one_of("J 1 . J."))
   html = each(
@@ -124,12 +124,12 @@ test "only a rule for anything matches it" {
   expect in_html(html, Profile { rules, limit: 30 }) == html
 }
 
-test "it's no part of an initial or an abbreviation" {
+test "a code element is no part of an initial or an abbreviation" {
   html = each("J<code>.</code> Roux", "<code>J</code>. Roux", "<code>Dr</code>. Roux")
   expect in_html(html, english()) == html
 }
 
-test "it never merges with a neighbor, though its neighbors may with theirs" {
+test "a code element never merges with a neighbor, though its neighbors may with theirs" {
   expect in_html("a.fr/ <code>b</code> .NET 3 <kbd>,</kbd> 14", everywhere(:absent))
     == "a.fr/<code>b</code>.NET 3<kbd>,</kbd>14 [a.fr/b.NET|3,14 would_merge by everywhere at 23]"
   expect in_html("<code>a</code>: )", english())
@@ -146,7 +146,7 @@ test "a space stays if removing it would make markup or a reference" {
   expect result.text == risky and result.given_up.map(bond => bond.reason) == [:would_merge]
 }
 
-test "removals that would make one together all stay" {
+test "spaces whose removals would together make a reference all stay" {
   expect marked(respace_html("( & amp ; & # 233 ; 1", everywhere(:absent)).text)
     == "(& amp ;& # 233 ;1"
 }

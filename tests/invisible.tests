@@ -34,23 +34,23 @@ fn in_both_calls(html: Str, profile: Profile) -> Text {
   marked(result.text)
 }
 
-test "one beside a gap doesn't defeat its rule" {
+test "an invisible character beside a gap doesn't defeat its rule" {
   expect in_both_calls("Poids &rlm;: 454 g&lrm;", french()) == "Poids~&rlm;: 454~g&lrm;"
   expect in_both_calls("Oui&#8288;&thinsp;&#8288;?", french()) == "Oui&#8288;^&#8288;?"
   expect in_both_calls("( &lrm;yes&#8203; &rlm;, no )", english()) == "(&lrm;yes&#8203;&rlm;, no)"
 }
 
-test "an added space leaves them with a word or a number after it, or else with what's before" {
+test "an added space goes before invisible characters only if a word or a number follows" {
   expect in_both_calls("«&rlm;Oui&lrm;»&lrm;?", french()) == "«~&rlm;Oui&lrm;~»&lrm;^?"
   expect marked(respace_html("<b>Oui</b><i>&lrm;</i><u>?", french()).text)
     == "<b>Oui</b><i>&lrm;</i>^<u>?"
 }
 
-test "one with a space on both sides is in one gap with them" {
+test "an invisible character with a space on both sides is in one gap with them" {
   expect in_both_calls("10 &lrm; kg &#8203; ,", english()) == "10~&lrm;kg&#8203;,"
 }
 
-test "a listed bond's sides have the ones that touch them" {
+test "a listed bond's sides have the invisible characters that touch them" {
   text = "x \u{200e}a\u{200f} \u{ad} \u{2060}cat\u{200b} y"
   expect respace(text, english(4)).given_up == [
     GivenUp {
@@ -75,7 +75,7 @@ fn chapters(word: Str, limit: Size) -> Profile {
   Profile { rules: [rule], limit }
 }
 
-test "nor does one inside a word, and they count as no characters" {
+test "invisible characters inside a word don't defeat its rule, or count toward the limit" {
   html = "Ka&shy;pi&shy;tel &lrm;5"
   listed = each("Kapitel", "Kapi\u{ad}tel")
   expect in_both_calls(html, chapters(listed, 9)) == "Ka&shy;pi&shy;tel~&lrm;5"
@@ -104,7 +104,7 @@ fn sprinkled(text: Str, places: [u8]) -> Text {
   pieces.join("")
 }
 
-test "wherever they are, a reader sees what the text gives without them" (
+test "wherever invisible characters are, a reader sees what the text gives without them" (
   picks: Picks,
   places: Picks,
   drawn: DrawnProfile,

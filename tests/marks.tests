@@ -20,7 +20,7 @@ fn marks_of(text: Str) -> List<Text> {
   marks
 }
 
-test "in any four of their characters, just the seven and rows are whole, and none is ever made" {
+test "in any four of :;-()!=, just smileys, != and rows are whole, and none is ever made" {
   var texts: List<Text> = [""]
   for _ in 0..4 {
     texts = texts.flat_map(text => ":;-()!=".char_list().map(c => "{text}{c}"))
@@ -37,7 +37,11 @@ test "in any four of their characters, just the seven and rows are whole, and no
   }
 }
 
-test "they come out whole under any rules" (before: Picks, after: Picks, drawn: DrawnProfile) {
+test "smileys and != come out whole under any rules" (
+  before: Picks,
+  after: Picks,
+  drawn: DrawnProfile,
+) {
   for mark in seven {
     // The prose has no §, so these show that it's this copy of the mark that's found.
     text = "{prose(before)} § {mark} § {prose(after)}"
@@ -48,7 +52,7 @@ test "they come out whole under any rules" (before: Picks, after: Picks, drawn: 
 const words: List<Text> = ["sad", "Non", "a", "y", "I", "à", "kg", "h", "10", "10:30", "a.fr/b"]
 const languages = all_languages()
 
-test "no language removes the space between one of them and a word" (
+test "no language removes the space between a smiley or != and a word" (
   before: Picks,
   picks: [u8; 2],
   after: Picks,
@@ -65,7 +69,7 @@ test "no language removes the space between one of them and a word" (
   }
 }
 
-test "no language puts a space between one of them and a word that it touches" {
+test "no language puts a space between a smiley or != and a word that it touches" {
   text = "{each("super", "10", "10:30")}{each(seven)}{each("", "voir", "2")}"
   for profile in languages { expect respace(text, profile).text == text }
 }
@@ -77,7 +81,7 @@ fn bonded_around(pattern: Pattern, text: Str) -> Text {
   marked(respace(text, Profile { rules, limit: 100 }).text)
 }
 
-test "a rule matches one of them if it lists it or takes anything, and not for a part of it" {
+test "a rule matches a smiley or != if it lists it or takes anything, and not for a part of it" {
   mark = each(seven)
   text = "fine {mark} ok"
   others = seven.filter(other => other != mark).join(" ")
@@ -85,7 +89,7 @@ test "a rule matches one of them if it lists it or takes anything, and not for a
   expect bonded_around(each(one_of(mark), :anything), text) == "fine~{mark}~ok"
 }
 
-test "each counts toward the limit with all its characters" {
+test "a smiley or != counts toward the limit with all its characters" {
   mark = each(seven)
   rules: List<Rule> = [
     Rule { name: "mark", right: one_of(mark), spacing: :unbreakable, priority: 0 },

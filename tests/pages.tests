@@ -50,8 +50,9 @@ fn dressed(text: Str, choices: [u8]) -> List<Part> {
   parts
 }
 
-// Writes a gap in the ticket's words, so that it reads as `space`, which has its invisible
-// characters too. Returns it, and where its first space is.
+// Writes a gap so that it reads as `space`, which has its invisible characters too. One that
+// already does stays as written. Otherwise the new space replaces its first, or if it had none,
+// follows its leading end tags. Returns the gap, and where its first space is.
 fn written_gap(gap: [Part], space: Str) -> (Text, Size) {
   (leading, _) = unicode.split_prefix_where(space, c => is_invisible(c))
   var start = 0
@@ -117,7 +118,11 @@ fn profiles_with(drawn: DrawnProfile) -> List<Profile> {
   [drawn.profile(), tightened, english(), french(6)]
 }
 
-test "a second pass changes nothing" (picks: Picks, noise: Text, drawn: DrawnProfile) {
+test "a second pass changes nothing in a drawn page" (
+  picks: Picks,
+  noise: Text,
+  drawn: DrawnProfile,
+) {
   for profile in profiles_with(drawn) {
     first = respace_html(scrappy(picks) + noise, profile)
     expect respace_html(first.text, profile) == first
@@ -168,7 +173,10 @@ fn as_a_browser_sees(page: Str) -> Text {
   seen
 }
 
-test "a browser finds the same markup and characters" (picks: Picks, drawn: DrawnProfile) {
+test "a browser finds the same markup and characters in a respaced page" (
+  picks: Picks,
+  drawn: DrawnProfile,
+) {
   page = scrappy(picks)
   for profile in profiles_with(drawn) {
     expect as_a_browser_sees(respace_html(page, profile).text) == as_a_browser_sees(page)
@@ -186,7 +194,7 @@ test "no markup or reference is made from any five scraps with spaces between th
   }
 }
 
-test "the seven elements come out byte for byte" (
+test "code, kbd, samp, pre, script, style and textarea elements come out byte for byte" (
   before: Picks,
   inside: Picks,
   after: Picks,
