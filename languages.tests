@@ -159,3 +159,23 @@ test "a second pass changes nothing, in any language" (picks: Picks) {
     expect nobreak.respace(first.text, profile) == first
   }
 }
+
+test "a lone capital that ends a sentence is an initial, and a row's period ends no title" {
+  expect in_english("plan B. Then Dr... Smith ran 10--20 km")
+    == "plan B.~Then Dr... Smith ran 10--20~km"
+}
+
+test "a sum with three periods is still a number" {
+  expect in_plain("1.000.000.000 €", german()) == "1.000.000.000~€"
+}
+
+test "French spaces a mark at an address's end, or before any sign of one" {
+  expect in_french("a.fr/Yahoo! a!b@c.fr localhost?x=1") == "a.fr/Yahoo^! a^!b@c.fr localhost^?x=1"
+}
+
+test "the groups of a long number aren't bonded" { expect in_french("10 000 km") == "10 000~km" }
+
+test "a listed phrase or an initial is seen across a line break" {
+  expect in_english("10 °\nC, J\n. Roux") == "10~°\nC, J\n.~Roux"
+  expect in_english("10 °") == "10 °"
+}

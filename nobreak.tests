@@ -25,6 +25,11 @@ test "only a rule that inserts adds a space" {
   expect text_by("10kg", [unit(inserts: true)]) == "10~kg"
 }
 
+test "an inserting rule that lists both ?! and ! parts them" {
+  rule = Rule { name: "marks", right: one_of("?! !"), spacing: :narrow, priority: 0, inserts: true }
+  expect text_by("Quoi?!", [rule]) == "Quoi^?^!"
+}
+
 test "a gap that no rule matches is left as it was" {
   expect text_by("a  b\u{a0}c,10 kg", [unit()]) == "a  b~c,10~kg"
 }

@@ -184,3 +184,20 @@ test "the text of an option with no value is left alone, since a form sends it" 
     + `<option title="a value=1">à 5 km</select> Fini?`
   expect in_html(html, french()) == html.replace("Non?", "Non^?").replace("Fini?", "Fini^?")
 }
+
+test "a code element cuts an address in two, and a template's code is respaced as text" {
+  expect in_html("https://a.fr/<code>id</code>?x=1", french())
+    == "https://a.fr/<code>id</code>^?x=1"
+  expect in_html(`{{ a ? b : c }}`, french()) == `{{ a^? b~: c }}`
+}
+
+test "a CR LF in a code element counts as two characters if the code is all ASCII" {
+  expect in_html("a <code>é\r\nb</code>", english(5)) == "a~<code>é\r\nb</code>"
+  expect in_html("a <code>e\r\nb</code>", english(6)) == "a~<code>e\r\nb</code>"
+  expect in_html("a <code>e\r\nb</code>", english(5))
+    == "a <code>e\r\nb</code> [a|e\r\nb too_long by short word at 1]"
+}
+
+test "a footnote's number hides the unit that it touches" {
+  expect in_html("10 kg<sup>1</sup>", english()) == "10 kg<sup>1</sup>"
+}

@@ -5,8 +5,8 @@ import nobreak { GivenUp, Profile, Rule, one_of, respace, respace_html }
 import unicode
 import nobreak/languages { english, french }
 import ../helpers {
-  DrawnProfile, Picks, cleaned, cleaned_result, invisibles, marked, other_than_spaces, prose,
-  stable_html, stable_plain,
+  DrawnProfile, Picks, cleaned, cleaned_result, in_html, invisibles, marked, other_than_spaces,
+  prose, stable_html, stable_plain,
 }
 
 const references: List<(Text, Text)> = [
@@ -30,7 +30,8 @@ fn as_characters(html: Str) -> Text {
 fn in_both_calls(html: Str, profile: Profile) -> Text {
   result = stable_html(html, profile)
   expect result.given_up == []
-  expect respace(as_characters(html), profile).text == as_characters(result.text)
+  plain = stable_plain(as_characters(html), profile)
+  expect plain.text == as_characters(result.text) and plain.given_up == []
   marked(result.text)
 }
 
@@ -117,4 +118,20 @@ test "wherever invisible characters are, a reader sees what the text gives witho
     expect other_than_spaces(result.text) == other_than_spaces(text)
     expect respace_html(text, profile) == result
   }
+}
+
+test "direction embeddings, overrides and isolates are invisible" {
+  mark = each("\u{202b}", "\u{202d}", "\u{2067}", "\u{2068}")
+  expect in_both_calls("10 {mark}kg", english(5)) == "10~{mark}kg"
+}
+
+test "the rules see U+2062, though the limit doesn't count it" {
+  expect in_both_calls("10 kg\u{2062}", english()) == "10 kg\u{2062}"
+  expect in_both_calls("a b\u{2062}c", english(4)) == "a~b\u{2062}c"
+}
+
+test "a soft hyphen in a code element isn't counted, but is in a listed bond's side" {
+  html = "a <code>x&shy;y</code>"
+  expect in_html(html, english(4)) == "a~<code>x&shy;y</code>"
+  expect in_html(html, english(3)) == "{html} [a|x\u{ad}y too_long by short word at 1]"
 }
