@@ -6,7 +6,7 @@ import ./decision { decide }
 import ./gaps
 import ./invisibles { is_restored, restored, without_invisibles }
 import ./limit
-import ./page { Page, Reading }
+import ./page { Page, PageText }
 import ./page_decision { decide_page }
 import ./patterns
 import ./promises { Outcome }
@@ -14,7 +14,7 @@ import ./reader
 import ./report
 import ./rewriting
 import ./rules
-import ./spaces { without_spaces, without_spaces_join }
+import ./spaces { without_spaces }
 import ./tokens { written }
 
 pub type Profile = rules.Profile
@@ -89,7 +89,7 @@ internal fn respace_visible(text: Str, profile: Profile) -> Respaced {
 
 // Like `respace`, for a page or a fragment of HTML. The markup comes out as it went in.
 pub fn respace_html(html: Str, profile: Profile) -> Respaced {
-  reading = Reading.new(html)
-  page = Page.new(html, reading)
+  page_text = PageText.new(html)
+  page = Page.new(html, page_text)
   rewriting.rewrite(page, decide_page(page, profile), profile.rules)
 }

@@ -1,18 +1,18 @@
 // Finds the tokens and gaps that a reader sees in HTML, and how each of them is written there.
 
-import ./markup { Item, Items, items, text_of }
+import ./markup { Item, items, text_of }
 import ./tokens { Split, Token }
 
 // The rules see this symbol in place of a reference that has no character.
 const unknown_symbol = '\u{fffc}'
 
 // The text of a page, as the rules see it.
-pub type Reading { passages: List<Passage>, last_prose: Text }
+pub type PageText { passages: List<Passage>, last_prose: Text }
 
 // The text of a code element, and the prose that leads up to it.
 type Passage { prose: Text, code: Text }
 
-pub fn Reading.new(html: Str) -> Reading {
+pub fn PageText.new(html: Str) -> PageText {
   var passages = List<Passage>(), prose = ""
   for item in items(html) {
     if seen_as(item) is some(c) { prose.push_char(c) }
@@ -22,10 +22,10 @@ pub fn Reading.new(html: Str) -> Reading {
     }
   }
 
-  Reading { passages, last_prose: prose }
+  PageText { passages, last_prose: prose }
 }
 
-fn Reading.split(self) -> Split {
+fn PageText.split(self) -> Split {
   var found = List<Token>(), spaces = List<Str>()
   for passage in @passages {
     prose = tokens.split(passage.prose)
@@ -55,8 +55,8 @@ fn seen_as(item: Item) -> Char? {
 // invisible characters at a token's edges belong to the gaps beside it.
 pub data Page { parts: Split, source: Split } where source.tokens.size == parts.tokens.size
 
-pub fn Page.new(html: Str, reading: Reading) -> Page {
-  parts = reading.split()
+pub fn Page.new(html: Str, page_text: PageText) -> Page {
+  parts = page_text.split()
   var written = List<Token>(), gaps = List<Str>(), rest = html
   for at, token in parts.tokens {
     gap_size = gap_source_size(rest, parts.spaces[at])

@@ -1,8 +1,9 @@
-// The words for what `respace` promises. They speak of texts and rules, and not of how it works.
+// The words for the claims of `respace_visible` in nobreak.stet. They speak of texts and rules, and
+// not of how it works.
 
 import ./decision { is_decided, undone }
 import ./gaps { Gap, applies, spaces_of }
-import ./limit { row_of, too_long_gaps, width }
+import ./limit { bonded_text, too_long_gaps, width }
 import ./merging { would_merge }
 import ./report { GivenUp, given_up_gaps, is_list_of, points_to }
 import ./rules { Profile }

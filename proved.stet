@@ -1,4 +1,6 @@
-// The promises that are about reading the returned text again. The rest are claims of `respace`.
+// The promises that are about reading the returned text again. The rest are in nobreak.stet. Most
+// are claims of `respace_visible`, and `respace` claims to give its result with the invisible
+// characters put back.
 
 import ./decision { decide }
 import ./invisibles { spaces_hide_nothing, without_invisibles }

@@ -1,16 +1,16 @@
 part of limit
 
 // `bonds` has the gaps of the chain from `first` up to `end`.
-spec fn measures(bonds: [Bond], row: Row, first: Int, end: Int) -> Bool {
-  0 <= first < end <= min(row.tokens.size, min(row.spaces.size, row.bonds.size))
+spec fn measures(bonds: [Bond], bonded: BondedText, first: Int, end: Int) -> Bool {
+  0 <= first < end <= min(bonded.tokens.size, min(bonded.spaces.size, bonded.bonds.size))
     and bonds.size == end - first - 1
     and every i, bond in bonds {
-      bond.is_fixed == not row.is_bond(first + 1 + i)
-        and (bond.is_fixed or row.bonds[first + 1 + i] == some(bond.priority))
+      bond.is_fixed == not bonded.is_bond(first + 1 + i)
+        and (bond.is_fixed or bonded.bonds[first + 1 + i] == some(bond.priority))
         and bond.start
-          == width(row.tokens, row.spaces, first, first + i + 1)
-            - length(row.tokens[first + i].text)
-        and bond.end == width(row.tokens, row.spaces, first, first + i + 2)
+          == width(bonded.tokens, bonded.spaces, first, first + i + 1)
+            - length(bonded.tokens[first + i].text)
+        and bond.end == width(bonded.tokens, bonded.spaces, first, first + i + 2)
     }
 }
 
@@ -28,67 +28,74 @@ proof fn widths_add_up(tokens: [Token], spaces: [[u8]], low: Int, first: Int, en
   if end > first + 1 { widths_add_up(tokens, spaces, low, first, end - 1) }
 }
 
-proof fn run_is_measured(row: Row, bonds: [Bond], low: Int, high: Int, first: Int, last: Int) {
-  require measures(bonds, row, low, high), 0 <= first < last <= bonds.size
+proof fn run_is_measured(
+  bonded: BondedText,
+  bonds: [Bond],
+  low: Int,
+  high: Int,
+  first: Int,
+  last: Int,
+) {
+  require measures(bonds, bonded, low, high), 0 <= first < last <= bonds.size
   claim release.run_length(bonds, first, last)
-    == width(row.tokens, row.spaces, low + first, low + last + 1)
+    == width(bonded.tokens, bonded.spaces, low + first, low + last + 1)
 }
 
 proof fn choice_settles_chain(
-  row: Row,
+  bonded: BondedText,
   bonds: [Bond],
   kept: [Bool],
   released: [Bool],
   low: Int,
   high: Int,
 ) {
-  require measures(bonds, row, low, high), high <= released.size, not released[low]
-  require every at in low + 1..high { cannot_break(row.spaces[at]) }
+  require measures(bonds, bonded, low, high), high <= released.size, not released[low]
+  require every at in low + 1..high { cannot_break(bonded.spaces[at]) }
   require kept.size == bonds.size,
     every at in low + 1..high { released[at] == not kept[at - low - 1] }
-  require if release.is_in_order(bonds) { release.runs_fit(bonds, kept, row.limit) }
-  require every i in 0..bonds.size { kept[i] or release.had_to_go(bonds, kept, row.limit, i) }
-  claim row.is_settled(released, low, high)
+  require if release.is_in_order(bonds) { release.runs_fit(bonds, kept, bonded.limit) }
+  require every i in 0..bonds.size { kept[i] or release.had_to_go(bonds, kept, bonded.limit, i) }
+  claim bonded.is_settled(released, low, high)
 
   prove every b in 0..bonds.size {
     every a in 0..b {
       bonds[a].start <= bonds[b].start and bonds[a].end <= bonds[b].end
     }
   } by {
-    widths_add_up(row.tokens, row.spaces, low, low + a, low + b)
+    widths_add_up(bonded.tokens, bonded.spaces, low, low + a, low + b)
   }
 
   prove every first in low..high {
     every end in first + 1..=high {
-      if row.is_bonded_run(released, first, end) { not row.is_too_long(first, end) }
+      if bonded.is_bonded_run(released, first, end) { not bonded.is_too_long(first, end) }
     }
   } by {
-    run_is_measured(row, bonds, low, high, first - low, end - low - 1)
+    run_is_measured(bonded, bonds, low, high, first - low, end - low - 1)
     prove every i in first - low..end - low - 1 { kept[i] }
   }
 
   prove every at in low + 1..high {
     if released[at] {
-      row.is_bond(at) and any first in low..at {
-        any end in at + 1..=high { row.rules_out(released, at, first, end) }
+      bonded.is_bond(at) and any first in low..at {
+        any end in at + 1..=high { bonded.rules_out(released, at, first, end) }
       }
     }
   } by {
     i = at - low - 1
     prove every first in 0..=i {
       every last in i + 1..=bonds.size {
-        if release.rules_out(bonds, kept, row.limit, i, first, last) {
-          row.rules_out(released, at, low + first, low + last + 1)
+        if release.rules_out(bonds, kept, bonded.limit, i, first, last) {
+          bonded.rules_out(released, at, low + first, low + last + 1)
         }
       }
     } by {
-      run_is_measured(row, bonds, low, high, first, last)
+      run_is_measured(bonded, bonds, low, high, first, last)
     }
   }
 }
 
 // A choice is still right if some of the bonds that it kept are glued instead.
-pub proof fn still_settled(before: Row, after: Row, released: [Bool]) {
+pub proof fn still_settled(before: BondedText, after: BondedText, released: [Bool]) {
   require after.tokens == before.tokens, after.spaces == before.spaces, after.limit == before.limit
   require after.bonds.size == before.bonds.size == released.size,
     before.is_settled(released, 0, released.size)
@@ -100,23 +107,23 @@ pub proof fn still_settled(before: Row, after: Row, released: [Bool]) {
 }
 
 // Two right choices agree on each bond, because they agree on all those that outlast it.
-pub proof fn one_way_to_settle(row: Row, a: [Bool], b: [Bool], at: Int) {
-  require 0 <= at < a.size, a.size == b.size == row.bonds.size == row.spaces.size
-  require row.is_settled(a, 0, a.size), row.is_settled(b, 0, b.size)
-  require every gap, bond in row.bonds {
+pub proof fn one_way_to_settle(bonded: BondedText, a: [Bool], b: [Bool], at: Int) {
+  require 0 <= at < a.size, a.size == b.size == bonded.bonds.size == bonded.spaces.size
+  require bonded.is_settled(a, 0, a.size), bonded.is_settled(b, 0, b.size)
+  require every gap, bond in bonded.bonds {
     if bond is some(priority) {
-      priority <= Int.max_value() and cannot_break(row.spaces[gap])
+      priority <= Int.max_value() and cannot_break(bonded.spaces[gap])
     }
   }
 
-  decreases (Int.max_value() - (row.bonds[at] else 0), at)
+  decreases (Int.max_value() - (bonded.bonds[at] else 0), at)
   claim a[at] == b[at]
 
-  if row.is_bond(at) {
+  if bonded.is_bond(at) {
     prove every other in 0..a.size {
-      if row.outlasts(other, at) { a[other] == b[other] }
+      if bonded.outlasts(other, at) { a[other] == b[other] }
     } by {
-      if row.is_bond(other) { one_way_to_settle(row, a, b, other) }
+      if bonded.is_bond(other) { one_way_to_settle(bonded, a, b, other) }
     }
   }
 }

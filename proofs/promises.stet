@@ -20,14 +20,14 @@ proof fn gap_in_words(outcome: Outcome, plan: [Gap], at: Int) {
   require outcome.comes_from(plan), 0 <= at < plan.size
 
   rules = outcome.profile.rules
-  row = row_of(undone(plan, :too_long), outcome.parts, outcome.profile)
+  bonded = bonded_text(undone(plan, :too_long), outcome.parts, outcome.profile)
   claim every rule in 0..rules.size {
     outcome.applies(rule, at) == (plan[at] is :ruled(own) | :given_up(own, _) and own == rule)
       and outcome.obeys(rule, at) == (plan[at] is :ruled(own) and own == rule)
   }
 
-  claim row.holds(too_long_gaps(plan), at) == cannot_break(outcome.spaces[at])
-  claim if cannot_break(outcome.spaces[at]) { row.spaces[at] == outcome.spaces[at] }
+  claim bonded.holds(too_long_gaps(plan), at) == cannot_break(outcome.spaces[at])
+  claim if cannot_break(outcome.spaces[at]) { bonded.spaces[at] == outcome.spaces[at] }
 
   decision.decided_gap(plan, outcome.parts, outcome.profile, at)
 }
@@ -64,19 +64,19 @@ proof fn run_fits(outcome: Outcome, plan: [Gap], first: Int, end: Int) {
   require outcome.comes_from(plan), outcome.is_bonded_run(first, end)
   claim width(outcome.parts.tokens, outcome.spaces, first, end) <= outcome.profile.limit
 
-  row = row_of(undone(plan, :too_long), outcome.parts, outcome.profile)
+  bonded = bonded_text(undone(plan, :too_long), outcome.parts, outcome.profile)
   prove every at in first + 1..end {
-    row.holds(too_long_gaps(plan), at)
-      and row.spaces[at] == outcome.spaces[at]
+    bonded.holds(too_long_gaps(plan), at)
+      and bonded.spaces[at] == outcome.spaces[at]
       and every rule in 0..outcome.profile.rules.size {
-        if outcome.keeps_bond(rule, at) { row.is_bond(at) }
+        if outcome.keeps_bond(rule, at) { bonded.is_bond(at) }
       }
   } by {
     gap_in_words(outcome, plan, at)
   }
 
-  prove row.is_bonded_run(too_long_gaps(plan), first, end)
-  same_width(row.tokens, row.spaces, outcome.spaces, first, end)
+  prove bonded.is_bonded_run(too_long_gaps(plan), first, end)
+  same_width(bonded.tokens, bonded.spaces, outcome.spaces, first, end)
 }
 
 proof fn limit_is_kept(outcome: Outcome, plan: [Gap]) {
@@ -107,28 +107,28 @@ proof fn release_is_explained(
     plan[at] == :given_up(rule, :too_long)
 
   rules = outcome.profile.rules
-  row = row_of(undone(plan, :too_long), outcome.parts, outcome.profile)
+  bonded = bonded_text(undone(plan, :too_long), outcome.parts, outcome.profile)
 
-  require row.rules_out(too_long_gaps(plan), at, first, end)
+  require bonded.rules_out(too_long_gaps(plan), at, first, end)
 
   claim outcome.is_weakest_of_long_run(rule, first, at, end)
 
   decision.decided_gap(plan, outcome.parts, outcome.profile, at)
-  prove row.bonds[at] == some(rules[rule].priority)
+  prove bonded.bonds[at] == some(rules[rule].priority)
   prove every gap in first + 1..end {
     gap == at
       or (cannot_break(outcome.spaces[gap])
-        and row.spaces[gap] == outcome.spaces[gap]
+        and bonded.spaces[gap] == outcome.spaces[gap]
         and every other in 0..rules.size {
-          if outcome.keeps_bond(other, gap) { row.bonds[gap] == some(rules[other].priority) }
+          if outcome.keeps_bond(other, gap) { bonded.bonds[gap] == some(rules[other].priority) }
         })
   } by {
     gap_in_words(outcome, plan, gap)
   }
 
   same_width(
-    row.tokens,
-    row.spaces,
+    bonded.tokens,
+    bonded.spaces,
     outcome.spaces.with_item_at(at, rules[rule].spacing.space.bytes),
     first,
     end,
@@ -161,11 +161,11 @@ proof fn entry_is_explained(outcome: Outcome, plan: [Gap], bond: GivenUp, rule: 
   decision.decided_gap(plan, outcome.parts, outcome.profile, at)
   apart = undone(plan, :too_long)
   if bond.reason == :too_long {
-    row = row_of(apart, outcome.parts, outcome.profile)
+    bonded = bonded_text(apart, outcome.parts, outcome.profile)
     prove too_long_gaps(plan).get(at) == true
     prove every first in 0..at {
       every end in at + 1..=plan.size {
-        if row.rules_out(too_long_gaps(plan), at, first, end) {
+        if bonded.rules_out(too_long_gaps(plan), at, first, end) {
           outcome.is_weakest_of_long_run(rule, first, at, end)
         }
       }

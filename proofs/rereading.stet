@@ -2,41 +2,41 @@
 
 import ../decision { decided_gap, is_decided, undone }
 import ../gaps { Gap, spaces_of }
-import ../merging { meeting, runs_join, settled, settled_stay_apart }
+import ../merging { meeting, settled, settled_stay_apart }
 import ../rules { Profile }
 import ../spaces { is_all, stops }
 import ../stretches { all_touch, run_together, stretch_end, touching }
 import ../tokens {
   Split, Token, are_pieces, graphemes_ignore_what_follows, is_first_token, is_piece, stay_apart,
-  token_end, written,
+  written,
 }
 
 // A text, as its tokens and spaces.
-spec data Reading { tokens: List<Token>, spaces: List<List<u8>>, trailing: List<u8> }
+spec data CutText { tokens: List<Token>, spaces: List<List<u8>>, trailing: List<u8> }
 
-spec fn Reading.is_right(self) -> Bool {
+spec fn CutText.is_right(self) -> Bool {
   are_pieces(@tokens, @spaces)
     and is_all(@trailing, blank: true)
     and stay_apart(@tokens, touching(@spaces))
 }
 
 // The text from the space before token `at`.
-spec fn Reading.from_gap(self, at: Int) -> [u8] {
+spec fn CutText.from_gap(self, at: Int) -> [u8] {
   written(@tokens, @spaces, at, @tokens.size) + @trailing
 }
 
 // The space before token `at`, or after the last token.
-spec fn Reading.gap(self, at: Int) -> [u8] { @spaces.get(at) else @trailing }
+spec fn CutText.gap(self, at: Int) -> [u8] { @spaces.get(at) else @trailing }
 
 // The text from token `at`.
-spec fn Reading.from_token(self, at: Int) -> [u8] {
+spec fn CutText.from_token(self, at: Int) -> [u8] {
   if 0 <= at < @tokens.size { @tokens[at].text.bytes + @from_gap(at + 1) } else { [] }
 }
 
-pub spec fn is_split(parts: Split) -> Bool { reading_of(parts, parts.spaces).is_right() }
+pub spec fn is_split(parts: Split) -> Bool { cut_text_of(parts, parts.spaces).is_right() }
 
-spec fn reading_of(parts: Split, spaces: [[u8]]) -> Reading {
-  Reading { tokens: parts.tokens, spaces, trailing: parts.trailing_space.bytes }
+spec fn cut_text_of(parts: Split, spaces: [[u8]]) -> CutText {
+  CutText { tokens: parts.tokens, spaces, trailing: parts.trailing_space.bytes }
 }
 
 proof fn written_from_front(tokens: [Token], spaces: [[u8]], first: Int, end: Int) {
@@ -63,36 +63,36 @@ proof fn one_place_to_stop(a: [u8], after_a: [u8], b: [u8], after_b: [u8], blank
   utf8_back(a, b)
 }
 
-proof fn gap_comes_first(reading: Reading, at: Int) {
-  require reading.is_right(), 0 <= at <= reading.tokens.size
-  claim reading.from_gap(at) == reading.gap(at) + reading.from_token(at)
-  claim is_all(reading.gap(at), blank: true) and stops(reading.from_token(at), blank: true)
-  claim reading.from_token(at).is_empty() == (at == reading.tokens.size)
+proof fn gap_comes_first(cut: CutText, at: Int) {
+  require cut.is_right(), 0 <= at <= cut.tokens.size
+  claim cut.from_gap(at) == cut.gap(at) + cut.from_token(at)
+  claim is_all(cut.gap(at), blank: true) and stops(cut.from_token(at), blank: true)
+  claim cut.from_token(at).is_empty() == (at == cut.tokens.size)
 
-  if at < reading.tokens.size {
-    written_from_front(reading.tokens, reading.spaces, at, reading.tokens.size)
+  if at < cut.tokens.size {
+    written_from_front(cut.tokens, cut.spaces, at, cut.tokens.size)
   }
 }
 
-proof fn stretch_comes_first(reading: Reading, at: Int) {
-  require reading.is_right(), 0 <= at < reading.tokens.size
-  decreases reading.tokens.size - at
+proof fn stretch_comes_first(cut: CutText, at: Int) {
+  require cut.is_right(), 0 <= at < cut.tokens.size
+  decreases cut.tokens.size - at
 
-  end = stretch_end(touching(reading.spaces), at)
-  solid = run_together(reading.tokens, at, end)
-  claim reading.from_token(at) == solid + reading.from_gap(end)
-  claim is_all(solid, blank: false) and stops(reading.from_gap(end), blank: false)
+  end = stretch_end(touching(cut.spaces), at)
+  solid = run_together(cut.tokens, at, end)
+  claim cut.from_token(at) == solid + cut.from_gap(end)
+  claim is_all(solid, blank: false) and stops(cut.from_gap(end), blank: false)
 
-  gap_comes_first(reading, at + 1)
+  gap_comes_first(cut, at + 1)
   if end > at + 1 {
-    stretch_comes_first(reading, at + 1)
-  } else if not reading.gap(end).is_empty() {
-    stops_at(reading.gap(end), reading.from_token(end), false)
+    stretch_comes_first(cut, at + 1)
+  } else if not cut.gap(end).is_empty() {
+    stops_at(cut.gap(end), cut.from_token(end), false)
   }
 }
 
 // A text can only be read in one way.
-proof fn one_reading(a: Reading, b: Reading, at: Int) {
+proof fn one_way_to_cut(a: CutText, b: CutText, at: Int) {
   require a.is_right(), b.is_right(), 0 <= at <= min(a.tokens.size, b.tokens.size)
   require a.from_gap(at) == b.from_gap(at)
   decreases a.tokens.size - at
@@ -116,7 +116,7 @@ proof fn one_reading(a: Reading, b: Reading, at: Int) {
     )
     prove is_first_token(a.tokens, at, a_end) and is_first_token(b.tokens, at, b_end)
     prove a.tokens[at].text == b.tokens[at].text
-    one_reading(a, b, at + 1)
+    one_way_to_cut(a, b, at + 1)
   }
 }
 
@@ -124,7 +124,7 @@ proof fn respaced_reading_is_right(parts: Split, plan: [Gap], profile: Profile) 
   require graphemes_ignore_what_follows(), is_split(parts), is_decided(plan, parts, profile)
 
   spaces = spaces_of(plan, parts, profile.rules)
-  claim reading_of(parts, spaces).is_right()
+  claim cut_text_of(parts, spaces).is_right()
 
   asked = meeting(
     parts.tokens,
@@ -163,5 +163,5 @@ pub proof fn reads_back(parts: Split, plan: [Gap], profile: Profile, again: Spli
   claim every at in 0..spaces.size { again.spaces[at].bytes == spaces[at] }
 
   respaced_reading_is_right(parts, plan, profile)
-  one_reading(reading_of(parts, spaces), reading_of(again, again.spaces), 0)
+  one_way_to_cut(cut_text_of(parts, spaces), cut_text_of(again, again.spaces), 0)
 }

@@ -6,7 +6,7 @@
 
 import ../decision { decided_gap, is_decided, undone }
 import ../gaps { Gap, applies, spaces_of }
-import ../limit { one_way_to_settle, row_of, too_long_gaps }
+import ../limit { bonded_text, one_way_to_settle, too_long_gaps }
 import ../merging { meeting, same_removals, settled }
 import ../report { GivenUp, given_up_gaps, is_list_of, lists }
 import ../rules { Profile }
@@ -85,8 +85,8 @@ proof fn same_bonds_go(first: Pass, second: Pass) {
   claim every at in 0..first.plan.size { second.repeats(second.plan, first.plan, at) }
 
   same_spaces_stay(first, second)
-  before = row_of(first.apart(), first.parts, first.profile)
-  after = row_of(second.apart(), second.parts, second.profile)
+  before = bonded_text(first.apart(), first.parts, first.profile)
+  after = bonded_text(second.apart(), second.parts, second.profile)
   released = too_long_gaps(first.plan)
   prove every at in 0..released.size {
     after.spaces[at] == before.spaces[at]
