@@ -1,7 +1,7 @@
 // The characters that neither a reader nor a rule sees. Plain text is respaced without them, and
 // they're then put back.
 
-import ./reader { role_of }
+import ./reader/roles { role_of }
 import ./report { GivenUp, Respaced, is_in_order }
 import ./spaces {
   is_all, is_blank, is_blank_code, is_space, non_spaces, split_while, stops, without_spaces,
@@ -10,7 +10,8 @@ import ./spaces {
 part proofs/invisibles
 
 // A soft hyphen, a zero-width space, a word joiner or a direction mark. The joiner of "👩‍🔬" isn't
-// one, since it's part of a character.
+// one, since it's part of a character. Nor are the other `:widthless` characters of
+// reader/roles.stet, which the limit doesn't count but the rules do see.
 pub fn is_invisible(c: Char) -> Bool {
   c is '\u{ad}' | '\u{61c}' | '\u{200b}' | '\u{200e}' | '\u{200f}' | '\u{202a}'..='\u{202e}'
     | '\u{2060}' | '\u{2066}'..='\u{2069}' | '\u{feff}'

@@ -2,45 +2,7 @@
 // that can. The reader never looks ahead, so what it says of a piece doesn't depend on what
 // follows.
 
-import unicode
-
-// What a character does in a token.
-pub type Role =
-  | letter
-  | digit
-  | invisible  // One that has no width, and stays with what it follows.
-  | slash
-  | separator  // Between letters or digits, it shows that the token is an address or a time.
-  | connector  // Between letters or digits, it's part of the token, as in "it's".
-  | comma
-  | opening
-  | closing
-  | query  // It's part of an address, and punctuation anywhere else.
-  | other
-
-// `first` is the first code point of the character.
-pub fn role_of(first: Char) -> Role {
-  match first {
-    'a'..='z' | 'A'..='Z' => :letter
-    '0'..='9' => :digit
-    '/' | '\\' => :slash
-    '.' | ':' | '@' => :separator
-    '-' | '‐' | '‑' | '\'' | '’' | '_' | '+' | '&' | '=' | '#' | '%' | '~' | '*' => :connector
-    ',' => :comma
-    '(' | '[' | '{' => :opening
-    ')' | ']' | '}' => :closing
-    '?' | '!' | ';' | '$' | '|' => :query
-    c if unicode.is_letter(c) => :letter
-    c => match unicode.category(c) {
-      :decimal_number | :other_number => :digit
-      // Some vowel signs, as in Burmese, aren't part of the character before them.
-      :spacing_mark | :letter_number => :letter
-      // A few of these can be seen, such as the Arabic number sign, which joins the digit after it.
-      :format => if unicode.is_default_ignorable(c) { :invisible } else { :letter }
-      else => :other
-    }
-  }
-}
+import ./reader/roles { Role, role_of }
 
 // What has been read so far.
 type Stage =
@@ -233,7 +195,7 @@ fn Reader.after_compound(self, c: Char) -> Reader? {
       next.is_tentative = false
       next.is_whole = true
     }
-    :invisible => next.is_whole = @is_whole
+    :widthless => next.is_whole = @is_whole
     :separator => {
       next.has_separator = true
       if c == '.' { next.periods += 1 }

@@ -5,7 +5,8 @@
 // different gaps. So a token never depends on what comes before it, or on what isn't taken into it.
 
 import unicode
-import ./reader { Reader, Role, role_of }
+import ./reader { Reader }
+import ./reader/roles { Role, role_of }
 import ./spaces { is_all, split_while, stops }
 import ./stretches { all_touch, run_together, touching }
 
@@ -153,7 +154,8 @@ inline fn push_tokens(edit tokens: List<Token>, edit spaces: List<Str>, space: S
 // Returns the texts of the tokens in `text`.
 pub fn texts(text: Str) -> List<Text> { split(text).tokens.map(token => copy token.text) }
 
-// Counts characters as a reader would: a letter with its accents is one, and a soft hyphen is none.
+// Counts characters as a reader would: a letter with its accents is one, and a widthless one is
+// none.
 pub fn length(text: Str) -> Size {
   claim never panics
   claim terminates
@@ -162,7 +164,7 @@ pub fn length(text: Str) -> Size {
 
   var count: Size = 0
   for grapheme in unicode.graphemes(text) {
-    if first_role(grapheme) != :invisible { count += 1 }
+    if first_role(grapheme) != :widthless { count += 1 }
   }
 
   count

@@ -1,4 +1,5 @@
 import ./helpers { Picks, prose }
+import ./invisibles { is_invisible }
 
 fn cut(text: Str) -> Text { texts(text).join(" ") }
 
@@ -151,4 +152,11 @@ test length {
   "e\u{301}té"   => 3
   "hy\u{ad}phen" => 6
   "🇫🇷"           => 1
+}
+
+test "every invisible character has no length" {
+  for code in 0..=0x10ffff {
+    c = Char.of(u32(code)) else continue
+    if is_invisible(c) { expect length("{c}") == 0 }
+  }
 }
