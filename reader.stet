@@ -3,14 +3,14 @@
 // follows.
 
 import ./reader/roles { Role, role_of }
+import ./reader/rows { Row }
 
 // What has been read so far.
 type Stage =
   | nothing
   | mark      // A whole token, which is one character, a smiley or "!=".
   | compound  // Letters and digits, with the marks that join them, as in "ann@example.com".
-  | hyphens   // One hyphen, or a row of them.
-  | periods   // A row of three or more.
+  | row       // Only hyphens, or only periods. One or two periods may begin a path, as in "../a".
   // These may turn out to be a smiley or "!=".
   | colon     // As in ":)". It may also begin an address, as in "::1".
   | colon_hyphen
@@ -18,8 +18,6 @@ type Stage =
   | semicolon_hyphen
   | exclamation
   // The rest begin with punctuation, and may turn out to be an address.
-  | dot          // As in "./a" or ".git/config".
-  | dots         // As in "../a".
   | tilde        // As in "~/a" or "~ann/a".
   | underscore   // As in "_build/a" or "_ann@a.fr".
   | underscores  // As in "__pycache__/".
@@ -46,25 +44,6 @@ table unit_after(unit: Unit, c: Char) -> Unit {
   :m or :two_letters | '²' or '³' or '2' or '3' => :with_exponent
   _                  | _                        => :no_unit
 }
-
-// How much of a typed dash or ellipsis a word ends with.
-type Row = no_row | one_hyphen | hyphens | one_period | two_periods | periods
-
-fn row_after(row: Row, c: Char) -> Row {
-  if is_hyphen(c) {
-    return if row is :one_hyphen | :hyphens { :hyphens } else { :one_hyphen }
-  }
-
-  if c != '.' { return :no_row }
-
-  match row {
-    :one_period => :two_periods
-    :two_periods | :periods => :periods
-    else => :one_period
-  }
-}
-
-fn is_hyphen(c: Char) -> Bool { c is '-' | '‐' | '‑' }
 
 // The most rows that may come before an address shows itself, as two do in "a--b--c.fr". With no
 // limit, each word of "a--a--a--" would be read to the end of the text.
@@ -119,11 +98,8 @@ pub fn Reader.after(self, c: Char) -> Reader? {
     :semicolon | :semicolon_hyphen if c == ')' => Reader { stage: :mark, is_whole: true }
     :exclamation if c == '=' => Reader { stage: :mark, is_whole: true }
     :colon if c == ':' => Reader { follows_colon: true }.after_compound(c)
-    :hyphens if is_hyphen(c) => self
-    :dot if c == '.' => Reader { stage: :dots }
-    :dots | :periods if c == '.' => Reader { stage: :periods, is_whole: true }
-    :dot | :dots | :tilde if role_of(c) == :slash => Reader { is_sure: true }.after_compound(c)
-    :dot | :tilde if role_of(c) == :letter =>
+    :row => @after_hyphens_or_periods(c)
+    :tilde if role_of(c) is :slash | :letter =>
       Reader { ..before_word, is_tentative: true }.after_compound(c)
     :underscore if c == '_' => Reader { stage: :underscores }
     :underscore | :underscores if role_of(c) is :letter | :digit =>
@@ -141,18 +117,18 @@ pub fn Reader.after(self, c: Char) -> Reader? {
 }
 
 fn first(c: Char) -> Reader? {
+  row = Row.no_row.after(c)
   match role_of(c) {
     :digit | :letter | :slash => before_word.after_compound(c)
+    _ if row != :no_row => Reader { stage: :row, row, is_whole: true }
     else => Reader {
       stage: match c {
         ':' => :colon
         ';' => :semicolon
         '!' => :exclamation
-        '.' => :dot
         '~' => :tilde
         '_' => :underscore
         '[' => :in_brackets
-        _ if is_hyphen(c) => :hyphens
         else => :mark
       },
       is_whole: true,
@@ -160,9 +136,22 @@ fn first(c: Char) -> Reader? {
   }
 }
 
+fn Reader.after_hyphens_or_periods(self, c: Char) -> Reader? {
+  row = @row.after(c)
+  if row.is_complete() or row == :two_periods {
+    return Reader { stage: :row, row, is_whole: row.is_complete() }
+  }
+
+  match (@row, role_of(c)) {
+    (:one_period, :slash | :letter) | (:two_periods, :slash) =>
+      Reader { ..before_word, is_tentative: true }.after_compound(c)
+    else => none
+  }
+}
+
 fn Reader.after_compound(self, c: Char) -> Reader? {
-  row = row_after(@row, c)
-  if row is :hyphens | :periods and (not @is_address or @follows_unit) { return @after_row(row) }
+  row = @row.after(c)
+  if row.is_complete() and (not @is_address or @follows_unit) { return @after_row(row) }
 
   role = role_of(c)
   amount = @amount_after(c, role)
