@@ -3,6 +3,7 @@
 pub module
 
 import ./nobreak { Pattern, Profile, Rule, one_of }
+import ./reader/square_units { base_units, exponents }
 
 // Short enough for a newspaper column or a phone, and long enough for "J. R. R. Tolkien".
 pub const default_limit = 30
@@ -106,9 +107,10 @@ const units = """
   kB KB MB GB TB ko Mo Go To px pt % ‰ € $ £ Kč zł CHF EUR USD
   """
 
-// The rules don't see inline tags, so "m<sup>2</sup>" reaches them as "m2".
-const units_with_exponents: Text =
-  "mm cm dm m km ft mi m/s".words().map(unit => "{unit}² {unit}³ {unit}2 {unit}3").join(" ")
+const units_with_exponents: Text = base_units.words()
+  .list()
+  .flat_map(unit => exponents.map(exponent => "{unit}{exponent}"))
+  .join(" ")
 
 fn common_rules() -> List<Rule> {
   [

@@ -4,6 +4,7 @@
 
 import ./reader/roles { Role, role_of }
 import ./reader/rows { Row }
+import ./reader/square_units { Unit, before_unit }
 
 // What has been read so far.
 type Stage =
@@ -28,22 +29,6 @@ type Stage =
 
 // A number and then only letters, as in "2.5kg", is two tokens.
 type Amount = number | with_unit | neither
-
-// How much of a square or cubic unit has been read, by itself or after a number. A comma ends one,
-// as in "m²,60", though it goes on after any other digit. These are the units of languages.stet,
-// apart from "m/s", which looks like an address.
-type Unit = ahead | prefix | f | m | two_letters | with_exponent | no_unit
-
-table unit_after(unit: Unit, c: Char) -> Unit {
-  :ahead             | 'c' or 'd' or 'k'        => :prefix
-  :ahead             | 'f'                      => :f
-  :ahead             | 'm'                      => :m
-  :prefix            | 'm'                      => :two_letters
-  :f                 | 't'                      => :two_letters
-  :m                 | 'm' or 'i'               => :two_letters
-  :m or :two_letters | '²' or '³' or '2' or '3' => :with_exponent
-  _                  | _                        => :no_unit
-}
 
 // The most rows that may come before an address shows itself, as two do in "a--b--c.fr". With no
 // limit, each word of "a--a--a--" would be read to the end of the text.
@@ -76,7 +61,7 @@ pub type Reader {
 
 // Every word or number is read from here, even one that punctuation has led up to, as in "_m2,". So
 // that reader stops where the word's own would. If it went on, each "_" could read all that's left.
-const before_word = Reader { amount: :number, unit: :ahead }
+const before_word = Reader { amount: :number, unit: before_unit }
 
 pub fn Reader.new() -> Reader { Reader {} }
 
@@ -163,7 +148,7 @@ fn Reader.after_compound(self, c: Char) -> Reader? {
     follows_colon: c == ':',
     row,
     amount,
-    unit: if amount == :number { :ahead } else { unit_after(@unit, c) },
+    unit: if amount == :number { before_unit } else { @unit.after(c) },
     follows_unit: if role is :letter | :digit | :slash {
       amount == :with_unit
     } else {

@@ -6,7 +6,7 @@
 data Readers { current: Reader, past_their_end: List<Reader> }
 
 // One of each sort of character that a reader tells apart, with each letter of a unit.
-const alphabet = "axkftm12/.:@-_~=%,()[]?!;«»—\u{200d}"
+const alphabet = "axkftms12/.:@-_~=%,()[]?!;«»—\u{200d}"
 
 // A reader asks only whether it has seen three periods, and whether a bracket is open. Two open
 // brackets are enough to try that. Its first row counts as its last, which keeps the search small.
