@@ -10,7 +10,7 @@ import ./page { Page, PageText }
 import ./page_decision { decide_page }
 import ./patterns
 import ./promises { Outcome }
-import ./reader
+import ./reader/brackets
 import ./report
 import ./rewriting
 import ./rules
@@ -32,7 +32,7 @@ pub fn one_of(list: Str) -> Pattern { :listed(patterns.Phrases.new(list)) }
 
 // Gives each gap in `text` the spacing that `profile` asks for, as far as its limit allows.
 pub fn respace(text: Str, profile: Profile) -> Respaced {
-  claim never panics except [reader.Reader.after_compound, limit.measure_chain]
+  claim never panics except [brackets.Brackets.after, limit.measure_chain]
   claim terminates
 
   claim without_spaces(result.text) == without_spaces(text)
@@ -52,7 +52,7 @@ pub fn respace(text: Str, profile: Profile) -> Respaced {
 // Does the same for a text that has no invisible characters.
 internal fn respace_visible(text: Str, profile: Profile) -> Respaced {
   // These two count brackets and characters, in numbers that no text could overflow.
-  claim never panics except [reader.Reader.after_compound, limit.measure_chain]
+  claim never panics except [brackets.Brackets.after, limit.measure_chain]
   claim terminates
 
   claim without_spaces(result.text) == without_spaces(text)

@@ -8,15 +8,15 @@ data Readers { current: Reader, past_their_end: List<Reader> }
 // One of each sort of character that a reader tells apart, with each letter of a unit.
 const alphabet = "axkftms12/.:@-_~=%,()[]?!;«»—\u{200d}"
 
-// A reader asks only whether it has seen three periods, and whether a bracket is open. Two open
-// brackets are enough to try that. Its first row counts as its last, which keeps the search small.
+// A reader asks only whether a bracket is open, and two are enough to try that. Its first row
+// counts as its last, which keeps the search small.
 fn Reader.reduced(self) -> Reader {
-  Reader {
-    ..self,
-    periods: min(@periods, 3),
-    open_brackets: min(@open_brackets, 2),
-    rows: if @rows > 0 { max(@rows, most_rows) } else { 0 },
-  }
+  :compound(compound) = self else return self
+
+  var smaller = compound
+  smaller.brackets.open = min(compound.brackets.open, 2)
+  if compound.rows > 0 { smaller.rows = max(compound.rows, compounds.most_rows) }
+  :compound(smaller)
 }
 
 // Returns each way that things may stand after `c`, which may or may not begin a token.

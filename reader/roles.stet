@@ -12,10 +12,13 @@ pub type Role =
   | widthless
   | slash
   | separator  // Between letters or digits, it shows that the token is an address or a time.
+  | colon      // A separator that may also end a scheme, or be half of "::".
   | connector  // Between letters or digits, it's part of the token, as in "it's".
   | comma
   | opening
   | closing
+  | opening_quote
+  | closing_quote
   | query  // It's part of an address, and punctuation anywhere else.
   | other
 
@@ -25,11 +28,14 @@ pub fn role_of(first: Char) -> Role {
     'a'..='z' | 'A'..='Z' => :letter
     '0'..='9' => :digit
     '/' | '\\' => :slash
-    '.' | ':' | '@' => :separator
+    '.' | '@' => :separator
+    ':' => :colon
     '-' | '‐' | '‑' | '\'' | '’' | '_' | '+' | '&' | '=' | '#' | '%' | '~' | '*' => :connector
     ',' => :comma
     '(' | '[' | '{' => :opening
     ')' | ']' | '}' => :closing
+    '«' => :opening_quote
+    '»' => :closing_quote
     '?' | '!' | ';' | '$' | '|' => :query
     c if unicode.is_letter(c) => :letter
     c => match unicode.category(c) {
