@@ -4,7 +4,7 @@ pub module
 
 import ./decision { decide }
 import ./gaps
-import ./invisibles { is_restored, restored, without_invisibles }
+import ./invisibles { without_invisibles }
 import ./limit
 import ./page { Page, PageText }
 import ./page_decision { decide_page }
@@ -12,6 +12,7 @@ import ./patterns
 import ./promises { Outcome }
 import ./reader/brackets
 import ./report
+import ./restoring { is_restored, restored }
 import ./rewriting
 import ./rules
 import ./spaces { without_spaces }

@@ -15,7 +15,7 @@ type Passage { prose: Text, code: Text }
 pub fn PageText.new(html: Str) -> PageText {
   var passages = List<Passage>(), prose = ""
   for item in items(html) {
-    if seen_as(item) is some(c) { prose.push_char(c) }
+    if prose_char(item) is some(c) { prose.push_char(c) }
     if item.sort is :code {
       passages.push(Passage { prose, code: text_of(item.source, unknown_symbol) })
       prose = ""
@@ -42,7 +42,7 @@ fn PageText.split(self) -> Split {
 }
 
 // Returns the character that an item adds to the prose.
-fn seen_as(item: Item) -> Char? {
+fn prose_char(item: Item) -> Char? {
   match item.sort {
     :character(c) => c
     :symbol => unknown_symbol
@@ -76,7 +76,7 @@ fn source_size(html: Str, text: Str) -> Size {
   var ahead = items(html), seen = 0
   while seen < text.size {
     item = ahead.next() else panic("the text was read from this HTML")
-    if seen_as(item) is some(c) { seen += c.utf8_size() }
+    if prose_char(item) is some(c) { seen += c.utf8_size() }
   }
 
   html.size - ahead.rest.size
