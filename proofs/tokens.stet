@@ -10,9 +10,17 @@ proof fn longest_ignores_what_follows(text: Str, reader: Reader, end: Int) {
     size = unicode.first_grapheme_size(text)
     prove unicode.first_grapheme_size(text[..end]) == min(end, size)
     prove first_char(text[..end]) == first_char(text)
-    if first_char(text) is some(c) and reader.after(c) is some(next) and size <= end {
-      longest_ignores_what_follows(text[size..], next, end - size)
+    if size <= end {
       prove text[size..][..end - size] == text[..end][size..]
+
+      // This is for every reader, so that the proof needn't look at how one works.
+      prove every next: Reader {
+        if longest(text[size..], next) <= end - size {
+          longest(text[..end][size..], next) == longest(text[size..], next)
+        }
+      } by {
+        longest_ignores_what_follows(text[size..], next, end - size)
+      }
     }
   }
 }

@@ -8,10 +8,10 @@ pub const base_units = "mm cm dm m km ft mi m/s"
 pub const exponents: List<Char> = ['²', '³', '2', '3']
 
 // How much of one has been read.
-pub type Unit =
-  | begun(u8)  // A position in `prefixes`.
-  | with_exponent
-  | no_unit
+pub type Unit = begun(Prefix) | with_exponent | no_unit
+
+// A position in `prefixes`.
+pub type Prefix = u8 where it < prefixes.size
 
 pub const before_unit = Unit.begun(0)
 
