@@ -60,7 +60,10 @@ spec fn ends_at_blank(text: [u8]) -> Bool {
   text.is_empty() or (utf8_chars(text).last() is some(code) and is_blank_code(code))
 }
 
-// Returns the list of `plain`, with the positions and the sides that its gaps have in `text`.
+// Returns the list of `plain`, with the positions and the sides that its gaps have in `text`. It
+// can't use a `LostBond`, whose tokens were cut from the text without its invisible characters. So
+// it finds each side by the blanks around it. That wouldn't do for HTML, where a side may have a
+// code element with spaces in it.
 pub fn placed(text: Str, plain: Respaced) -> List<GivenUp> {
   proved require visible_in(text) == utf8_chars(plain.text) and is_in_order(plain)
   claim are_placed(result, text, plain, plain.given_up.size)

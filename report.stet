@@ -70,6 +70,8 @@ spec fn are_in_order(given_up: [GivenUp], text: [u8]) -> Bool {
   }
 }
 
+// `rewrite` has a loop like this one for HTML. They stay apart because the claims here say that a
+// gap is just its space, while one in HTML may hold markup.
 pub fn report(parts: Split, plan: [Gap], rules: [Rule]) -> Respaced {
   proved require fits(plan, parts, rules) and plan.first() is not some(:given_up(_, _))
   spec spaces = spaces_of(plan, parts, rules)
@@ -84,11 +86,8 @@ pub fn report(parts: Split, plan: [Gap], rules: [Rule]) -> Respaced {
     invariant given_up.size == so_far.size and are_in_order(given_up, text)
     invariant every i in 0..so_far.size { lists(given_up[i], parts, plan, rules, so_far[i]) }
 
-    if plan[at] is :given_up(rule, reason) {
-      (first, end) = reach_of_sides(parts, plan, rules, at)
-      left = joined(parts.tokens, first, at)
-      right = joined(parts.tokens, at, end)
-      given_up.push(GivenUp { at: text.size, left, right, rule: rules[rule].name, reason })
+    if lost_bond(parts, plan, rules, at) is some(lost) {
+      given_up.push(lost.listed(text.size, (first, end) => joined(parts.tokens, first, end)))
     }
 
     text.add(plan[at].space(parts.spaces[at], rules))
@@ -99,9 +98,34 @@ pub fn report(parts: Split, plan: [Gap], rules: [Rule]) -> Respaced {
   Respaced { text, given_up }
 }
 
+// A bond that a plan gave up, however the text is written. Its left side is the tokens from `first`
+// up to `gap`, and its right side goes on from there up to `end`.
+pub data LostBond { first: Size, gap: Size, end: Size, rule: Str, reason: Reason }
+
+// Returns none if the plan didn't give up gap `at`.
+pub inline fn lost_bond(parts: Split, plan: [Gap], rules: [Rule], at: Size) -> LostBond? {
+  proved require fits(plan, parts, rules)
+
+  :given_up(rule, reason) = plan[at] else return none
+  (first, end) = reach_of_sides(parts, plan, rules, at)
+  LostBond { first, gap: at, end, rule: rules[rule].name, reason }
+}
+
+// The caller knows how the text is written. So it gives the gap's position in bytes, and `side`,
+// which returns the text of a range of tokens.
+pub inline fn LostBond.listed(self, position: Size, side: fn(Size, Size) -> Text) -> GivenUp {
+  GivenUp {
+    at: position,
+    left: side(@first, @gap),
+    right: side(@gap, @end),
+    rule: @rule,
+    reason: @reason,
+  }
+}
+
 // Returns the first token of gap `at`'s left side, and where its right side ends. Each side goes as
 // far as the next space in the respaced text.
-pub fn reach_of_sides(parts: Split, plan: [Gap], rules: [Rule], at: Size) -> (Size, Size) {
+fn reach_of_sides(parts: Split, plan: [Gap], rules: [Rule], at: Size) -> (Size, Size) {
   require 0 < at < plan.size
   proved require fits(plan, parts, rules)
   spec touches = touching(spaces_of(plan, parts, rules))

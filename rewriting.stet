@@ -5,7 +5,7 @@ import ./gaps { Gap, fits }
 import ./invisibles { holds_invisibles, is_invisible }
 import ./markup { items, text_of }
 import ./page { Page }
-import ./report { GivenUp, Respaced, reach_of_sides }
+import ./report { GivenUp, Respaced, lost_bond }
 import ./rules { Rule }
 
 pub fn rewrite(page: Page, plan: [Gap], rules: [Rule]) -> Respaced {
@@ -13,15 +13,9 @@ pub fn rewrite(page: Page, plan: [Gap], rules: [Rule]) -> Respaced {
 
   var html = "", given_up = List<GivenUp>()
   for at, token in page.source.tokens {
-    if plan[at] is :given_up(rule, reason) {
-      (first, end) = reach_of_sides(page.parts, plan, rules, at)
-      given_up.push(GivenUp {
-        at: html.size + place_for_space(page, at),
-        left: side(page, plan, rules, first, at),
-        right: side(page, plan, rules, at, end),
-        rule: rules[rule].name,
-        reason,
-      })
+    if lost_bond(page.parts, plan, rules, at) is some(lost) {
+      position = html.size + place_for_space(page, at)
+      given_up.push(lost.listed(position, (first, end) => side(page, plan, rules, first, end)))
     }
 
     write_gap(edit html, page, at, plan[at].space(page.parts.spaces[at], rules))
@@ -32,6 +26,8 @@ pub fn rewrite(page: Page, plan: [Gap], rules: [Rule]) -> Respaced {
   Respaced { text: html, given_up }
 }
 
+// Returns the text of a listed bond's side. Joining the tokens, as `report` does, would lose its
+// invisible characters and how an unknown reference was written, so this goes back to the source.
 // Each token is read by itself, since a "<" and a "b" would be a tag if they were joined first.
 fn side(page: Page, plan: [Gap], rules: [Rule], first: Size, end: Size) -> Text {
   before = new_gap_text(page, plan, rules, first)
@@ -46,7 +42,8 @@ fn side(page: Page, plan: [Gap], rules: [Rule], first: Size, end: Size) -> Text 
 }
 
 // Returns the blanks and the invisible characters that gap `at` gets, or those after the last
-// token.
+// token. Which invisible characters touch a side depends on where the new space falls among them,
+// and only `write_gap` says that. So this reads back what it writes, and can't disagree with it.
 fn new_gap_text(page: Page, plan: [Gap], rules: [Rule], at: Size) -> Text {
   var gap = ""
   if at < plan.size {
