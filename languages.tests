@@ -24,6 +24,10 @@ test in_french {
   `Ouvrez C:\ ici`                        => `Ouvrez C:\ ici`
 }
 
+test "README.md's first example gives what it says" {
+  expect in_french("«Déjà 10 kg?» dit M. Roux à 10:30.") == "«~Déjà 10~kg^?~» dit M.~Roux à~10:30."
+}
+
 test "French adds no space to an address that has a dash, a symbol or a lone bracket" {
   address = each(
     "https://fr.wikipedia.org/wiki/Bose–Einstein?action=edit",
