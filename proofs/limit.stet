@@ -14,6 +14,7 @@ spec fn measures(bonds: [Bond], bonded: BondedText, first: Int, end: Int) -> Boo
     }
 }
 
+// A run's width is the difference of two columns, so a chain's bonds are in order.
 proof fn widths_add_up(tokens: [Token], spaces: [[u8]], low: Int, first: Int, end: Int) {
   require 0 <= low <= first < end <= min(tokens.size, spaces.size)
   decreases end

@@ -125,14 +125,6 @@ proof fn release_is_explained(
   } by {
     gap_in_words(outcome, plan, gap)
   }
-
-  same_width(
-    bonded.tokens,
-    bonded.spaces,
-    outcome.spaces.with_item_at(at, rules[rule].spacing.space.bytes),
-    first,
-    end,
-  )
 }
 
 proof fn merge_is_explained(outcome: Outcome, plan: [Gap], first: Int, at: Int, end: Int) {

@@ -99,6 +99,7 @@ proof fn one_way_to_cut(a: CutText, b: CutText, at: Int) {
   claim a.tokens.size == b.tokens.size and a.trailing == b.trailing
   claim every i in at..a.tokens.size { a.tokens[i] == b.tokens[i] and a.spaces[i] == b.spaces[i] }
 
+  // Both begin with all the blanks that the text does.
   gap_comes_first(a, at)
   gap_comes_first(b, at)
   one_place_to_stop(a.gap(at), a.from_token(at), b.gap(at), b.from_token(at), true)
@@ -114,6 +115,8 @@ proof fn one_way_to_cut(a: CutText, b: CutText, at: Int) {
       b.from_gap(b_end),
       false,
     )
+
+    // Both then have the first token of the same stretch.
     prove is_first_token(a.tokens, at, a_end) and is_first_token(b.tokens, at, b_end)
     prove a.tokens[at].text == b.tokens[at].text
     one_way_to_cut(a, b, at + 1)

@@ -8,11 +8,10 @@ proof fn longest_ignores_what_follows(text: Str, reader: Reader, end: Int) {
 
   if end > 0 {
     size = unicode.first_grapheme_size(text)
-    prove unicode.first_grapheme_size(text[..end]) == min(end, size)
-    prove first_char(text[..end]) == first_char(text)
-    if size <= end {
-      prove text[size..][..end - size] == text[..end][size..]
 
+    // This is where the proof needs its one assumption.
+    prove unicode.first_grapheme_size(text[..end]) == min(end, size)
+    if size <= end {
       // This is for every reader, so that the proof needn't look at how one works.
       prove every next: Reader {
         if longest(text[size..], next) <= end - size {
@@ -85,7 +84,6 @@ proof fn reading_one_more(
       }
     } by {
       if end == longer.size {
-        prove start <= first by { prove start == 0 or not touching(spaces + [space])[start] }
         token_ignores_what_follows(run_together(longer, first, end), left)
       } else {
         run_ignores_later(tokens, token, first, end)
